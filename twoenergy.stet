@@ -3,4 +3,4 @@
 
 pub module
 
-part calibration
+part calibration, solve
