@@ -3,4 +3,4 @@
 
 pub module
 
-part calibration, solve
+part calibration, solve, slice, maps
