@@ -11,41 +11,54 @@ pub type Maps {
   pub readonly flags: List<Bool>,
 } where dye.has_shape_of(bone) and without_dye.has_shape_of(bone) and flags.size == bone.values.size
 
-// Separates the slices a pixel at a time.
+// Separates two aligned slices with SIMD.
+pub fn Calibration.separate(self, low: Slice, high: Slice) -> Maps fails SliceError {
+  tested claim same as Calibration.separate_plain
+
+  if not low.has_shape_of(high) { fail :different_shapes }
+  solve_in_lanes(Solver.new(self), low.values, high.values).into_maps(low)
+}
+
+// Gives the same answers as `separate`, a pixel at a time.
 pub fn Calibration.separate_plain(self, low: Slice, high: Slice) -> Maps fails SliceError {
   if not low.has_shape_of(high) { fail :different_shapes }
+  solve_each(self, low.values, high.values).into_maps(low)
+}
 
-  count = low.values.size
-  var bone = List.filled(count, i16(0)), dye = List.filled(count, i16(0))
-  var without_dye = List.filled(count, i16(0)), flags = List.filled(count, false)
-  solve_each(self, low.values, high.values, edit bone, edit dye, edit without_dye, edit flags)
+// The values of the maps, before they're given a shape.
+data Columns { bone: List<i16>, dye: List<i16>, without_dye: List<i16>, flags: List<Bool> }
 
+fn Columns.new(count: Size) -> Columns {
+  Columns {
+    bone: List.filled(count, i16(0)),
+    dye: List.filled(count, i16(0)),
+    without_dye: List.filled(count, i16(0)),
+    flags: List.filled(count, false),
+  }
+}
+
+fn Columns.into_maps(take self, shape: Slice) -> Maps {
+  Columns { bone, dye, without_dye, flags } = take self
   Maps {
-    bone: Slice { ..low, values: bone },
-    dye: Slice { ..low, values: dye },
-    without_dye: Slice { ..low, values: without_dye },
+    bone: Slice { ..shape, values: bone },
+    dye: Slice { ..shape, values: dye },
+    without_dye: Slice { ..shape, values: without_dye },
     flags,
   }
 }
 
-fn solve_each(
-  calibration: Calibration,
-  low: [i16],
-  high: [i16],
-  edit bone: [i16],
-  edit dye: [i16],
-  edit without_dye: [i16],
-  edit flags: [Bool],
-) {
-  require high.size == low.size, bone.size == low.size, dye.size == low.size
-  require without_dye.size == low.size, flags.size == low.size
+fn solve_each(calibration: Calibration, low: [i16], high: [i16]) -> Columns {
+  require high.size == low.size
 
+  var out = Columns(low.size)
   for i in 0..low.size {
     solved = calibration.solve(Reading { low: low[i], high: high[i] })
     mix = solved else Mix { bone: 0, dye: 0, without_dye: high[i] }
-    bone[i] = mix.bone
-    dye[i] = mix.dye
-    without_dye[i] = mix.without_dye
-    flags[i] = solved is none
+    out.bone[i] = mix.bone
+    out.dye[i] = mix.dye
+    out.without_dye[i] = mix.without_dye
+    out.flags[i] = solved is none
   }
+
+  out
 }

@@ -3,4 +3,4 @@
 
 pub module
 
-part calibration, solve, slice, maps
+part calibration, solve, slice, maps, vector

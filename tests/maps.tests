@@ -1,10 +1,11 @@
-import twoenergy { Calibration, Slice }
-import ./samples { typical }
+import random
+import twoenergy { Calibration, Reading, Slice }
+import ./samples { any_calibration, borderline_reading, reading, typical, widest }
 
 test "bone, dye, tissue and air each go to the right maps" {
   low = Slice(2, 2, [350, 350, 50, -1000])
   high = Slice(2, 2, [212, 145, 40, -990])
-  maps = Calibration(typical, 20).separate_plain(low, high)
+  maps = Calibration(typical, 20).separate(low, high)
   expect maps.bone == Slice(2, 2, [2000, 0, 0, 0])
   expect maps.dye == Slice(2, 2, [0, 3000, 0, 0])
   expect maps.without_dye == Slice(2, 2, [212, 40, 40, -990])
@@ -13,5 +14,28 @@ test "bone, dye, tissue and air each go to the right maps" {
 
 test "slices of different shapes are refused, even with as many pixels" {
   high = each(Slice(1, 2, [0, 0]), Slice(1, 1, [0]))
-  expect Calibration(typical, 20).separate_plain(Slice(2, 1, [0, 0]), high) fails :different_shapes
+  low = Slice(2, 1, [0, 0])
+  expect Calibration(typical, 20).separate(low, high) fails :different_shapes
+  expect Calibration(typical, 20).separate_plain(low, high) fails :different_shapes
+}
+
+fn expect_versions_agree(calibration: Calibration, pixels: [Reading]) {
+  low = Slice(pixels.size, 1, pixels.map(pixel => pixel.low))
+  high = Slice(pixels.size, 1, pixels.map(pixel => pixel.high))
+  expect calibration.separate(low, high) == calibration.separate_plain(low, high)
+}
+
+test "SIMD and plain agree near the edge of any triangle, at any width" (seed: u32, width: u8) {
+  var rng = random.new(seed)
+  calibration = any_calibration(edit rng)
+  pixels = List.filled_by(Int(width) + 1, _ => borderline_reading(edit rng, calibration))
+  expect_versions_agree(calibration, pixels)
+}
+
+test "SIMD and plain agree on extreme readings" (seed: u32) {
+  var rng = random.new(seed)
+  values = [-32768, -12000, -11999, -8000, 0, 8000, 11999, 12000, 32767]
+  pixels = values.flat_map(low => values.map(high => reading(low, high)))
+  expect_versions_agree(any_calibration(edit rng), pixels)
+  expect_versions_agree(Calibration(widest, 3999), pixels)
 }

@@ -1,0 +1,29 @@
+// Times each step on one slice of the usual size.
+import random
+import twoenergy { Calibration, Reading, References, Slice }
+import extra/timing
+
+const side = 512
+
+fn noisy_slice(seed: Int, least: Int, most: Int) -> Slice {
+  var rng = random.new(seed)
+  Slice(side, side, List.filled_by(side * side, _ => i16(rng.between(least, most))))
+}
+
+fn main() {
+  references = References {
+    tissue: Reading { low: 50, high: 40 },
+    bone: Reading { low: 1550, high: 900 },
+    dye: Reading { low: 1050, high: 390 },
+  }
+
+  low = noisy_slice(1, 500, 800)
+  high = noisy_slice(2, 250, 350)
+  calibrations = timing.inputs([Calibration(references, 20)])
+  report = timing.run((edit bench) => {
+    bench.time("separate_plain", calibrations, with_it => with_it.separate_plain(low, high))
+    bench.time("separate", calibrations, with_it => with_it.separate(low, high))
+  })
+
+  Console.print(report.text())
+}

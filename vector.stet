@@ -1,0 +1,99 @@
+// Solves many pixels at once. What depends only on the references is worked out first, which leaves
+// two sums of products and some comparisons for each pixel, and no branch.
+
+part of twoenergy
+
+// These ranges follow from `max_reference`, and keep every sum in a lane from overflowing.
+type Weight = i16 where -2 * max_reference <= it <= 2 * max_reference
+type Area = i32 where -8 * max_reference * max_reference <= it <= 8 * max_reference * max_reference
+
+// `inward_area` for one side of the triangle, multiplied out. `least` is the lowest that noise
+// explains.
+data Side { low_weight: Weight, high_weight: Weight, offset: Area, least: Area }
+
+// The side from a to b, which is opposite `corner`.
+fn Side.new(a: Reading, b: Reading, corner: Reading, noise: i16) -> Side {
+  sign = if area(a, b, corner) < 0 { -1 } else { 1 }
+  low_weight = sign * (Int(a.high) - b.high)
+  high_weight = sign * (Int(b.low) - a.low)
+  Side {
+    low_weight: i16(low_weight),
+    high_weight: i16(high_weight),
+    offset: i32(-(low_weight * a.low + high_weight * a.high)),
+    least: i32(-noise * distance(a, b)),
+  }
+}
+
+inline fn Side.area(self, low: i16, high: i16) -> i32 {
+  i32(low) * i32(@low_weight) + i32(high) * i32(@high_weight) + @offset
+}
+
+// The readings on one scan that are within the noise allowance of the triangle.
+data Span { least: i16, most: i16 }
+
+fn Span.new(a: i16, b: i16, c: i16, noise: i16) -> Span {
+  Span { least: min(a, min(b, c)) - noise, most: max(a, max(b, c)) + noise }
+}
+
+inline fn Span.has(self, value: i16) -> Bool { (value >= @least) & (value <= @most) }
+
+data Solver {
+  low_span: Span,
+  high_span: Span,
+  bone: Side,
+  dye: Side,
+  // The three areas add up to the triangle's, so this stands for a test of the tissue's.
+  most_bone_and_dye: i32,
+  share_per_area: F32,
+  hu_per_bone_area: F32,
+  tissue_hu: i16,
+}
+
+fn Solver.new(calibration: Calibration) -> Solver {
+  References { tissue, bone, dye } = calibration.references
+  noise = calibration.noise
+  total = area(tissue, bone, dye).abs()
+  Solver {
+    low_span: Span(tissue.low, bone.low, dye.low, noise),
+    high_span: Span(tissue.high, bone.high, dye.high, noise),
+    bone: Side(dye, tissue, bone, noise),
+    dye: Side(tissue, bone, dye, noise),
+    most_bone_and_dye: i32(total + noise * distance(bone, dye)),
+    share_per_area: F32(whole) / F32(total),
+    hu_per_bone_area: F32(Int(bone.high) - tissue.high) / F32(total),
+    tissue_hu: tissue.high,
+  }
+}
+
+simd fn solve_in_lanes(solver: Solver, low: [i16], high: [i16]) -> Columns {
+  require high.size == low.size
+
+  var out = Columns(low.size)
+  for i in 0..low.size {
+    bone_area = solver.bone.area(low[i], high[i])
+    dye_area = solver.dye.area(low[i], high[i])
+
+    // Flags come from exact integers, so rounding can't move one.
+    is_mix = solver.low_span.has(low[i])
+      & solver.high_span.has(high[i])
+      & (bone_area >= solver.bone.least)
+      & (dye_area >= solver.dye.least)
+      & (bone_area +% dye_area <= solver.most_bone_and_dye)
+
+    bone = nearest_in_lane(F32(bone_area) * solver.share_per_area)
+    dye = nearest_in_lane(F32(dye_area) * solver.share_per_area)
+    without_dye = solver.tissue_hu +% nearest_in_lane(F32(bone_area) * solver.hu_per_bone_area)
+
+    out.bone[i] = if is_mix { bone } else { 0 }
+    out.dye[i] = if is_mix { dye } else { 0 }
+    out.without_dye[i] = if is_mix { without_dye } else { high[i] }
+    out.flags[i] = not is_mix
+  }
+
+  out
+}
+
+// Only a flagged pixel's value can be clamped here, or wrap above, and that value isn't used.
+inline fn nearest_in_lane(value: F32) -> i16 {
+  i16(value.round_half_even().to_int_clamped(-32_768, 32_767))
+}
