@@ -28,15 +28,6 @@ pub fn Calibration.separate_plain(self, low: Slice, high: Slice) -> Maps fails S
 // The values of the maps, before they're given a shape.
 data Columns { bone: List<i16>, dye: List<i16>, without_dye: List<i16>, flags: List<Bool> }
 
-fn Columns.new(count: Size) -> Columns {
-  Columns {
-    bone: List.filled(count, i16(0)),
-    dye: List.filled(count, i16(0)),
-    without_dye: List.filled(count, i16(0)),
-    flags: List.filled(count, false),
-  }
-}
-
 fn Columns.into_maps(take self, shape: Slice) -> Maps {
   Columns { bone, dye, without_dye, flags } = take self
   Maps {
@@ -50,14 +41,14 @@ fn Columns.into_maps(take self, shape: Slice) -> Maps {
 fn solve_each(calibration: Calibration, low: [i16], high: [i16]) -> Columns {
   require high.size == low.size
 
-  var out = Columns(low.size)
+  var out = Columns { bone: [], dye: [], without_dye: [], flags: [] }
   for i in 0..low.size {
     solved = calibration.solve(Reading { low: low[i], high: high[i] })
     mix = solved else Mix { bone: 0, dye: 0, without_dye: high[i] }
-    out.bone[i] = mix.bone
-    out.dye[i] = mix.dye
-    out.without_dye[i] = mix.without_dye
-    out.flags[i] = solved is none
+    out.bone.push(mix.bone)
+    out.dye.push(mix.dye)
+    out.without_dye.push(mix.without_dye)
+    out.flags.push(solved is none)
   }
 
   out

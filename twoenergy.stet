@@ -3,4 +3,6 @@
 
 pub module
 
+import cpu/simd512
+
 part calibration, solve, slice, maps, vector

@@ -68,7 +68,11 @@ fn Solver.new(calibration: Calibration) -> Solver {
 simd fn solve_in_lanes(solver: Solver, low: [i16], high: [i16]) -> Columns {
   require high.size == low.size
 
-  var out = Columns(low.size)
+  simd512.enable()
+
+  // Pushing beats filling with zeros first, but it's only vectorized for lists that are locals.
+  var bones = with_room<i16>(low.size), dyes = with_room<i16>(low.size)
+  var without_dyes = with_room<i16>(low.size), flags = with_room<Bool>(low.size)
   for i in 0..low.size {
     bone_area = solver.bone.area(low[i], high[i])
     dye_area = solver.dye.area(low[i], high[i])
@@ -84,16 +88,22 @@ simd fn solve_in_lanes(solver: Solver, low: [i16], high: [i16]) -> Columns {
     dye = nearest_in_lane(F32(dye_area) * solver.share_per_area)
     without_dye = solver.tissue_hu +% nearest_in_lane(F32(bone_area) * solver.hu_per_bone_area)
 
-    out.bone[i] = if is_mix { bone } else { 0 }
-    out.dye[i] = if is_mix { dye } else { 0 }
-    out.without_dye[i] = if is_mix { without_dye } else { high[i] }
-    out.flags[i] = not is_mix
+    bones.push(if is_mix { bone } else { 0 })
+    dyes.push(if is_mix { dye } else { 0 })
+    without_dyes.push(if is_mix { without_dye } else { high[i] })
+    flags.push(not is_mix)
   }
 
-  out
+  Columns { bone: bones, dye: dyes, without_dye: without_dyes, flags }
 }
 
 // Only a flagged pixel's value can be clamped here, or wrap above, and that value isn't used.
 inline fn nearest_in_lane(value: F32) -> i16 {
   i16(value.round_half_even().to_int_clamped(-32_768, 32_767))
+}
+
+fn with_room<T: Plain>(capacity: Size) -> List<T> {
+  var list = List<T>()
+  list.reserve(capacity)
+  list
 }
