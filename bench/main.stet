@@ -1,6 +1,6 @@
 // Times each step on one slice of the usual size.
 import random
-import twoenergy { Calibration, Reading, References, Slice }
+import twoenergy { Calibration, Reading, References, Slice, Window }
 import extra/timing
 
 const side = 512
@@ -20,9 +20,11 @@ fn main() {
   low = noisy_slice(1, 500, 800)
   high = noisy_slice(2, 250, 350)
   calibrations = timing.inputs([Calibration(references, 20)])
+  windows = timing.inputs([Window.centered(600, 400)])
   report = timing.run((edit bench) => {
-    bench.time("separate_plain", calibrations, with_it => with_it.separate_plain(low, high))
-    bench.time("separate", calibrations, with_it => with_it.separate(low, high))
+    bench.time("separate_plain", calibrations, calibration => calibration.separate_plain(low, high))
+    bench.time("separate", calibrations, calibration => calibration.separate(low, high))
+    bench.time("gray_view", windows, window => low.gray_view(window))
   })
 
   Console.print(report.text())
