@@ -21,10 +21,13 @@ fn main() {
   high = noisy_slice(2, 250, 350)
   calibrations = timing.inputs([Calibration(references, 20)])
   windows = timing.inputs([Window.centered(600, 400)])
+  maps = Calibration(references, 20).separate(low, high)
+  dye_window = Window(1000, 6000)
   report = timing.run((edit bench) => {
     bench.time("separate_plain", calibrations, calibration => calibration.separate_plain(low, high))
     bench.time("separate", calibrations, calibration => calibration.separate(low, high))
     bench.time("gray_view", windows, window => low.gray_view(window))
+    bench.time("dye_overlay", windows, window => maps.dye_overlay(window, dye_window))
   })
 
   Console.print(report.text())
