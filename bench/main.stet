@@ -1,6 +1,6 @@
 // Times each step on one slice of the usual size.
 import random
-import twoenergy { Calibration, Reading, References, Slice, Window }
+import twoenergy { Calibration, Circle, Reading, References, Slice, Window }
 import extra/timing
 
 const side = 512
@@ -23,11 +23,13 @@ fn main() {
   windows = timing.inputs([Window.centered(600, 400)])
   maps = Calibration(references, 20).separate(low, high)
   dye_window = Window(1000, 6000)
+  circles = timing.inputs([Circle { x: 256, y: 256, radius: 256 }])
   report = timing.run((edit bench) => {
     bench.time("separate_plain", calibrations, calibration => calibration.separate_plain(low, high))
     bench.time("separate", calibrations, calibration => calibration.separate(low, high))
     bench.time("gray_view", windows, window => low.gray_view(window))
     bench.time("dye_overlay", windows, window => maps.dye_overlay(window, dye_window))
+    bench.time("measure", circles, circle => maps.measure(:circle(circle)))
   })
 
   Console.print(report.text())

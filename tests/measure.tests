@@ -1,0 +1,121 @@
+import random
+import twoenergy { Calibration, Circle, Maps, Rectangle, Region, Slice, Statistics, Window }
+import ./samples { any_calibration, borderline_reading, typical }
+
+fn rectangle(left: i32, top: i32, width: i32, height: i32) -> Region {
+  :rectangle(Rectangle { left, top, width, height })
+}
+
+// Its pixels are 20% dye, 60% dye, air and 20% bone.
+fn sample_maps() -> Maps {
+  low = Slice(2, 2, [250, 650, -1000, 350])
+  high = Slice(2, 2, [110, 250, -1000, 212])
+  Calibration(typical, 20).separate(low, high)
+}
+
+test "a flagged pixel is counted, and left out of the amounts" {
+  measured = sample_maps().measure(:mask([true, true, true, false]))
+  expect measured.pixels == 3 and measured.flagged == 1
+  amounts = measured.amounts else panic("two pixels are mixes")
+  expect amounts.dye_percent == Statistics { mean: 40.0, deviation: 20.0, least: 20.0, most: 60.0 }
+  expect amounts.bone_percent.most == 0.0
+  expect amounts.without_dye_hu.least == 40.0
+}
+
+test "a region that's all flagged has no amounts" {
+  measured = sample_maps().measure(rectangle(0, 1, 1, 1))
+  expect measured.pixels == 1 and measured.flagged == 1 and measured.amounts is none
+}
+
+test "a region with no pixels, or a mask for another slice, is refused" {
+  maps = sample_maps()
+  expect maps.measure(rectangle(2, 0, 5, 5)) fails :no_pixels
+  expect maps.measure(rectangle(1, 1, -1, -1)) fails :no_pixels
+  expect maps.measure(:circle(Circle { x: 0, y: 0, radius: -1 })) fails :no_pixels
+  expect maps.measure(:mask([false, false, false, false])) fails :no_pixels
+  expect maps.measure(:mask([true])) fails :wrong_mask_size
+}
+
+test "the largest shapes overflow nothing" {
+  most: i32 = 2_147_483_647
+  maps = sample_maps()
+  expect maps.measure(rectangle(0, 0, most, most)).pixels == 4
+  expect maps.measure(rectangle(most, most, most, most)) fails :no_pixels
+  expect maps.measure(:circle(Circle { x: 0, y: -most, radius: most })).pixels == 1
+  expect maps.measure(:circle(Circle { x: -most - 1, y: 0, radius: -most - 1 })) fails :no_pixels
+}
+
+test "a long row of extreme values is measured exactly" {
+  value = each(-32768, 32767)
+  slice = Slice(140_000, 1, List.filled(140_000, i16(value)))
+  flat = Statistics { mean: F64(value), deviation: 0.0, least: F64(value), most: F64(value) }
+  expect slice.measure(rectangle(0, 0, 140_000, 1)) == flat
+}
+
+test "drawing at any contrast leaves a measurement as it was" (level: i8, width: u8) {
+  maps = sample_maps()
+  before = maps.measure(rectangle(0, 0, 2, 2))
+  window = Window.centered(level, Int(width) + 1)
+  _ = maps.dye.gray_view(window)
+  _ = maps.without_dye.gray_view(window)
+  _ = maps.dye_overlay(window, window)
+  expect maps.measure(rectangle(0, 0, 2, 2)) == before
+}
+
+const columns = 23
+const rows = 9
+
+fn selects(region: Region, x: Int, y: Int) -> Bool {
+  match region {
+    :rectangle(r) => r.left <= x < r.left + r.width and r.top <= y < r.top + r.height
+    :circle(c) => F64(x - c.x).hypot(F64(y - c.y)) <= F64(c.radius) + 1e-9
+    :mask(mask) => mask[y * columns + x]
+  }
+}
+
+fn any_region(edit rng: random.Rng) -> Region {
+  x = i32(rng.between(-8, columns + 3))
+  y = i32(rng.between(-8, rows + 3))
+  match rng.below(3) {
+    0 => rectangle(x, y, i32(rng.between(-1, 35)), i32(rng.between(-1, 20)))
+    1 => :circle(Circle { x, y, radius: i32(rng.between(-1, 16)) })
+    else => :mask(List.filled_by(columns * rows, _ => rng.chance(0.6)))
+  }
+}
+
+fn expect_statistics(actual: Statistics, slice: Slice, positions: [Int], unit: F64) {
+  values = positions.map(i => F64(slice.values[i]) / unit)
+  mean = values.sum() / F64(values.size)
+  variance = values.sum(value => (value - mean) * (value - mean)) / F64(values.size)
+  expect actual.mean.is_near(mean, 1e-9) and actual.deviation.is_near(variance.sqrt(), 1e-9)
+  expect actual.least == values.min() and actual.most == values.max()
+}
+
+test "any region measures as a count of its pixels one by one does" (seed: u32) {
+  var rng = random.new(seed)
+  calibration = any_calibration(edit rng)
+  readings = List.filled_by(columns * rows, _ => borderline_reading(edit rng, calibration))
+  low = Slice(columns, rows, readings.map(reading => reading.low))
+  high = Slice(columns, rows, readings.map(reading => reading.high))
+  maps = calibration.separate(low, high)
+
+  region = any_region(edit rng)
+  selected =
+    List.filled_by(columns * rows, i => i).filter(i => selects(region, i % columns, i / columns))
+  if selected.is_empty() {
+    expect maps.measure(region) fails :no_pixels
+    expect low.measure(region) fails :no_pixels
+    return
+  }
+
+  expect_statistics(low.measure(region), low, selected, 1.0)
+
+  mixes = selected.filter(i => not maps.flags[i])
+  measured = maps.measure(region)
+  expect measured.pixels == selected.size and measured.flagged == selected.size - mixes.size
+  expect (measured.amounts is none) == mixes.is_empty()
+  amounts = measured.amounts else return
+  expect_statistics(amounts.bone_percent, maps.bone, mixes, 100.0)
+  expect_statistics(amounts.dye_percent, maps.dye, mixes, 100.0)
+  expect_statistics(amounts.without_dye_hu, maps.without_dye, mixes, 1.0)
+}
