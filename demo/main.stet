@@ -1,6 +1,9 @@
 // Scans a made-up test object at two energies, and measures what each of its rods is made of.
-import twoenergy { Calibration, Maps, Region, Slice, Statistics }
+// It saves the views as PNG files in tmp/views.
+import io
+import twoenergy { Calibration, Maps, Region, Slice, Statistics, Window }
 import ./phantom
+import ./png_file
 
 fn main() {
   (low, high) = phantom.scan(1)
@@ -11,6 +14,24 @@ fn main() {
 
   print_row("rod", ["low HU", "high HU", "bone %", "dye %", "no dye HU", "flagged"])
   for rod in phantom.rods { print_row(rod.name, cells(rod.middle(), low, high, maps)) }
+
+  save_views(low, high, maps)
+  Console.print("The pictures are in tmp/views.")
+}
+
+fn save_views(low: Slice, high: Slice, maps: Maps) {
+  window = Window.centered(300, 1100)
+
+  // Starting at 8% keeps most of the noise out of sight.
+  shares = Window(800, 7000)
+
+  io.make_folders("tmp/views")
+  io.save("tmp/views/low.png", png_file.of_gray(low.gray_view(window)))
+  io.save("tmp/views/high.png", png_file.of_gray(high.gray_view(window)))
+  io.save("tmp/views/without_dye.png", png_file.of_gray(maps.without_dye.gray_view(window)))
+  io.save("tmp/views/bone.png", png_file.of_gray(maps.bone.gray_view(shares)))
+  io.save("tmp/views/dye.png", png_file.of_gray(maps.dye.gray_view(shares)))
+  io.save("tmp/views/overlay.png", png_file.of_color(maps.dye_overlay(window, shares)))
 }
 
 fn cells(region: Region, low: Slice, high: Slice, maps: Maps) -> List<Text> {
