@@ -32,11 +32,37 @@ pub fn Window.centered(level: Int, width: Int) -> Window fails WindowError {
 
 // From 0 for black to 255 for white.
 pub inline fn Window.gray(self, value: i16) -> u8 {
+  claim if value <= @black { result == 0 }
+  claim if value >= @white { result == 255 }
+
+  // In between, it's within 0.51 of a shade of the straight line.
+  spec span = Int(@white) - @black
+  claim if @black <= value <= @white {
+    -51 * span <= 100 * (result * span - 255 * (Int(value) - @black)) <= 51 * span
+  }
+
   // Vectors can't divide integers, so this multiplies by a fraction with 24 bits after the point.
   // A loop works the fraction out once.
   gray_per_step = (u32(255) << 24) / u32(i32(@white) - @black)
   steps = u32(i32(value.clamp(@black, @white)) - @black)
+  proof fraction_is_close(span, steps, gray_per_step)
   u8((steps * gray_per_step + (1 << 23)) >> 24)
+}
+
+proof fn fraction_is_close(span: Int, steps: Int, fraction: Int) {
+  require 1 <= span <= 65_535, 0 <= steps <= span, fraction == (255 << 24) / span
+
+  spec shade = (steps * fraction + (1 << 23)) / (1 << 24)
+  claim -51 * span <= 100 * (shade * span - 255 * steps) <= 51 * span
+
+  shortfall = (255 << 24) - fraction * span
+  rounding = steps * fraction + (1 << 23) - shade * (1 << 24)
+  prove 0 <= shortfall < span
+  prove 0 <= rounding < 1 << 24
+  prove 0 <= steps * shortfall <= 65_535 * span
+  prove 0 <= rounding * span <= (1 << 24) * span
+  prove (1 << 24) * (shade * span - 255 * steps)
+    == (1 << 23) * span - rounding * span - steps * shortfall
 }
 
 // One byte for each pixel, row by row from the top left.
@@ -44,9 +70,18 @@ pub data GrayImage { width: Size, height: Size, pixels: List<u8> }
 
 // Draws a scan or a map.
 pub simd fn Slice.gray_view(self, window: Window) -> GrayImage {
+  claim result.width == @width and result.height == @height and result.pixels.size == @values.size
+  claim every i, value in @values { result.pixels[i] == window.gray(value) }
+
   simd512.enable()
 
   var pixels = with_room<u8>(@values.size)
   for value in @values { pixels.push(window.gray(value)) }
   GrayImage { width: @width, height: @height, pixels }
+}
+
+pub proof fn higher_is_never_darker(slice: Slice, window: Window, a: Size, b: Size) {
+  require a < slice.values.size, b < slice.values.size, slice.values[a] <= slice.values[b]
+
+  claim slice.gray_view(window).pixels[a] <= slice.gray_view(window).pixels[b]
 }

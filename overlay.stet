@@ -9,6 +9,13 @@ pub data ColorImage { width: Size, height: Size, pixels: List<u8> }
 // and `dye_window` the shares of dye over which the orange goes from clear to solid. Flagged pixels
 // are tinted blue.
 pub simd fn Maps.dye_overlay(self, window: Window, dye_window: Window) -> ColorImage {
+  claim result.pixels.size == 4 * @flags.size
+
+  // A flagged pixel is more blue than red, so it can't be taken for dye.
+  claim every i, is_flagged in @flags {
+    if is_flagged { result.pixels[4 * i + 2] > result.pixels[4 * i] }
+  }
+
   simd512.enable()
 
   count = @flags.size
