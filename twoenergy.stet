@@ -5,4 +5,4 @@ pub module
 
 import cpu/simd512
 
-part calibration, solve, slice, maps, vector, gray, overlay, region, measure
+part calibration, solve, slice, maps, vector, gray, overlay, region, measure, laws

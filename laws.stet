@@ -1,0 +1,94 @@
+// What a radiologist relies on, stated in terms of real mixes and not of how they're solved.
+
+part of twoenergy
+
+// Whether a reading is within `noise` of so many parts each of the materials a, b and c.
+spec fn is_blend(value: Int, noise: Int, a: Int, b: Int, c: Int, parts: (Int, Int, Int)) -> Bool {
+  total = parts.0 + parts.1 + parts.2
+  -total * noise <= total * value - (parts.0 * a + parts.1 * b + parts.2 * c) <= total * noise
+}
+
+spec fn reads_as(
+  reading: Reading,
+  noise: Int,
+  a: Reading,
+  b: Reading,
+  c: Reading,
+  parts: (Int, Int, Int),
+) -> Bool {
+  parts.0 >= 0
+    and parts.1 >= 0
+    and parts.2 >= 0
+    and parts.0 + parts.1 + parts.2 >= 1
+    and is_blend(reading.low, noise, a.low, b.low, c.low, parts)
+    and is_blend(reading.high, noise, a.high, b.high, c.high, parts)
+}
+
+// `parts` has the parts of tissue, bone and dye.
+pub proof fn real_mix_is_never_flagged(
+  calibration: Calibration,
+  parts: (Int, Int, Int),
+  reading: Reading,
+) {
+  spec tissue = calibration.references.tissue
+  spec bone = calibration.references.bone
+  spec dye = calibration.references.dye
+  spec noise = calibration.noise
+
+  require reads_as(reading, noise, tissue, bone, dye, parts)
+
+  claim if calibration.solve(reading) returns solved { solved is not none }
+
+  blend_is_near_span(reading.low, noise, tissue.low, bone.low, dye.low, parts)
+  blend_is_near_span(reading.high, noise, tissue.high, bone.high, dye.high, parts)
+  blend_is_near_side(reading, noise, tissue, bone, dye, parts)
+  blend_is_near_side(reading, noise, bone, dye, tissue, (parts.1, parts.2, parts.0))
+  blend_is_near_side(reading, noise, dye, tissue, bone, (parts.2, parts.0, parts.1))
+}
+
+proof fn blend_is_near_span(
+  value: i16,
+  noise: i16,
+  a: i16,
+  b: i16,
+  c: i16,
+  parts: (Int, Int, Int),
+) {
+  require parts.0 >= 0, parts.1 >= 0, parts.2 >= 0, parts.0 + parts.1 + parts.2 >= 1
+  require is_blend(value, noise, a, b, c, parts)
+
+  claim is_near_span(value, a, b, c, noise)
+
+  total = parts.0 + parts.1 + parts.2
+  (least, most) = (min(a, min(b, c)), max(a, max(b, c)))
+  prove total * least <= parts.0 * a + parts.1 * b + parts.2 * c <= total * most
+}
+
+proof fn blend_is_near_side(
+  reading: Reading,
+  noise: i16,
+  a: Reading,
+  b: Reading,
+  c: Reading,
+  parts: (Int, Int, Int),
+) {
+  require reads_as(reading, noise, a, b, c, parts)
+
+  claim inward_area(a, b, c, reading) >= -Int(noise) * distance(a, b)
+
+  total = parts.0 + parts.1 + parts.2
+  low_error = total * reading.low - (parts.0 * a.low + parts.1 * b.low + parts.2 * c.low)
+  high_error = total * reading.high - (parts.0 * a.high + parts.1 * b.high + parts.2 * c.high)
+  (across, up) = (Int(b.low) - a.low, Int(b.high) - a.high)
+  prove total * area(a, b, reading)
+    == parts.2 * area(a, b, c) + across * high_error - up * low_error
+  scaled_error(across, high_error, total * noise)
+  scaled_error(up, low_error, total * noise)
+  prove total * inward_area(a, b, c, reading) >= -total * noise * distance(a, b)
+}
+
+proof fn scaled_error(factor: Int, error: Int, most: Int) {
+  require -most <= error <= most
+
+  claim -max(factor, -factor) * most <= factor * error <= max(factor, -factor) * most
+}
