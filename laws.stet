@@ -37,7 +37,8 @@ pub proof fn real_mix_is_never_flagged(
 
   require reads_as(reading, noise, tissue, bone, dye, parts)
 
-  claim if calibration.solve(reading) returns solved { solved is not none }
+  // `solve`, `separate` and `separate_plain` each claim to flag a pixel just when this is false.
+  claim calibration.is_near_a_mix(reading)
 
   blend_is_near_span(reading.low, noise, tissue.low, bone.low, dye.low, parts)
   blend_is_near_span(reading.high, noise, tissue.high, bone.high, dye.high, parts)

@@ -14,6 +14,8 @@ pub type Maps {
 // Separates two aligned slices with SIMD.
 pub fn Calibration.separate(self, low: Slice, high: Slice) -> Maps fails SliceError {
   tested claim same as Calibration.separate_plain
+  claim succeeds == low.has_shape_of(high)
+  claim if succeeds { @are_right_flags(result.flags, low.values, high.values) }
 
   if not low.has_shape_of(high) { fail :different_shapes }
   solve_in_lanes(Solver.new(self), low.values, high.values).into_maps(low)
@@ -21,8 +23,18 @@ pub fn Calibration.separate(self, low: Slice, high: Slice) -> Maps fails SliceEr
 
 // Gives the same answers as `separate`, a pixel at a time.
 pub fn Calibration.separate_plain(self, low: Slice, high: Slice) -> Maps fails SliceError {
+  claim succeeds == low.has_shape_of(high)
+  claim if succeeds { @are_right_flags(result.flags, low.values, high.values) }
+
   if not low.has_shape_of(high) { fail :different_shapes }
   solve_each(self, low.values, high.values).into_maps(low)
+}
+
+// Both versions claim this, so they flag exactly the same pixels.
+spec fn Calibration.are_right_flags(self, flags: [Bool], low: [i16], high: [i16]) -> Bool {
+  flags.size == low.size and high.size == low.size and every i in 0..low.size {
+    flags[i] == not @is_near_a_mix(Reading { low: low[i], high: high[i] })
+  }
 }
 
 // The values of the maps, before they're given a shape.
@@ -40,6 +52,8 @@ fn Columns.into_maps(take self, shape: Slice) -> Maps {
 
 fn solve_each(calibration: Calibration, low: [i16], high: [i16]) -> Columns {
   require high.size == low.size
+
+  claim calibration.are_right_flags(result.flags, low, high)
 
   var out = Columns { bone: [], dye: [], without_dye: [], flags: [] }
   for i in 0..low.size {

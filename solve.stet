@@ -12,6 +12,8 @@ pub data Mix { bone: i16, dye: i16, without_dye: i16 }
 
 // Returns none if the reading is flagged: no mix of the references is within the noise allowance.
 pub fn Calibration.solve(self, reading: Reading) -> Mix? {
+  claim (result is not none) == @is_near_a_mix(reading)
+
   if not @is_near_a_mix(reading) { return none }
 
   // A material's share is the part of the triangle between the pixel and the opposite side.

@@ -1,5 +1,5 @@
 // Solves many pixels at once. What depends only on the references is worked out first, which leaves
-// two sums of products and some comparisons for each pixel, and no branch.
+// three sums of products and some comparisons for each pixel, and no branch.
 
 part of twoenergy
 
@@ -13,6 +13,11 @@ data Side { low_weight: Weight, high_weight: Weight, offset: Area, least: Area }
 
 // The side from a to b, which is opposite `corner`.
 fn Side.new(a: Reading, b: Reading, corner: Reading, noise: i16) -> Side {
+  claim result.least == -Int(noise) * distance(a, b)
+  claim every low: i16, high: i16 {
+    result.area(low, high) == inward_area(a, b, corner, Reading { low, high })
+  }
+
   sign = if area(a, b, corner) < 0 { -1 } else { 1 }
   low_weight = sign * (Int(a.high) - b.high)
   high_weight = sign * (Int(b.low) - a.low)
@@ -28,6 +33,8 @@ inline fn Side.area(self, low: i16, high: i16) -> i32 {
   i32(low) * i32(@low_weight) + i32(high) * i32(@high_weight) + @offset
 }
 
+inline fn Side.allows(self, low: i16, high: i16) -> Bool { @area(low, high) >= @least }
+
 // The readings on one scan that are within the noise allowance of the triangle.
 data Span { least: i16, most: i16 }
 
@@ -40,33 +47,48 @@ inline fn Span.has(self, value: i16) -> Bool { (value >= @least) & (value <= @mo
 data Solver {
   low_span: Span,
   high_span: Span,
+  tissue: Side,
   bone: Side,
   dye: Side,
-  // The three areas add up to the triangle's, so this stands for a test of the tissue's.
-  most_bone_and_dye: i32,
   share_per_area: F32,
   hu_per_bone_area: F32,
   tissue_hu: i16,
 }
 
 fn Solver.new(calibration: Calibration) -> Solver {
+  claim every low: i16, high: i16 {
+    result.is_mix(low, high) == calibration.is_near_a_mix(Reading { low, high })
+  }
+
   References { tissue, bone, dye } = calibration.references
   noise = calibration.noise
   total = area(tissue, bone, dye).abs()
   Solver {
     low_span: Span(tissue.low, bone.low, dye.low, noise),
     high_span: Span(tissue.high, bone.high, dye.high, noise),
+    tissue: Side(bone, dye, tissue, noise),
     bone: Side(dye, tissue, bone, noise),
     dye: Side(tissue, bone, dye, noise),
-    most_bone_and_dye: i32(total + noise * distance(bone, dye)),
     share_per_area: F32(whole) / F32(total),
     hu_per_bone_area: F32(Int(bone.high) - tissue.high) / F32(total),
     tissue_hu: tissue.high,
   }
 }
 
+// Flags come from exact integers, so rounding can't move one.
+inline fn Solver.is_mix(self, low: i16, high: i16) -> Bool {
+  @low_span.has(low)
+    & @high_span.has(high)
+    & @tissue.allows(low, high)
+    & @bone.allows(low, high)
+    & @dye.allows(low, high)
+}
+
 simd fn solve_in_lanes(solver: Solver, low: [i16], high: [i16]) -> Columns {
   require high.size == low.size
+
+  claim result.flags.size == low.size
+  claim every i in 0..low.size { result.flags[i] == not solver.is_mix(low[i], high[i]) }
 
   simd512.enable()
 
@@ -76,13 +98,7 @@ simd fn solve_in_lanes(solver: Solver, low: [i16], high: [i16]) -> Columns {
   for i in 0..low.size {
     bone_area = solver.bone.area(low[i], high[i])
     dye_area = solver.dye.area(low[i], high[i])
-
-    // Flags come from exact integers, so rounding can't move one.
-    is_mix = solver.low_span.has(low[i])
-      & solver.high_span.has(high[i])
-      & (bone_area >= solver.bone.least)
-      & (dye_area >= solver.dye.least)
-      & (bone_area +% dye_area <= solver.most_bone_and_dye)
+    is_mix = solver.is_mix(low[i], high[i])
 
     bone = nearest_in_lane(F32(bone_area) * solver.share_per_area)
     dye = nearest_in_lane(F32(dye_area) * solver.share_per_area)
