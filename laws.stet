@@ -77,7 +77,26 @@ proof fn blend_is_near_side(
 
   claim inward_area(a, b, c, reading) >= -Int(noise) * distance(a, b)
 
+  area_follows_share(reading, noise, a, b, c, parts)
   total = parts.0 + parts.1 + parts.2
+  prove total * inward_area(a, b, c, reading) >= -total * noise * distance(a, b)
+}
+
+// Apart from noise, the area between a reading and the side from a to b is c's share of the whole.
+proof fn area_follows_share(
+  reading: Reading,
+  noise: i16,
+  a: Reading,
+  b: Reading,
+  c: Reading,
+  parts: (Int, Int, Int),
+) {
+  require reads_as(reading, noise, a, b, c, parts)
+
+  spec total = parts.0 + parts.1 + parts.2
+  spec slack = total * noise * distance(a, b)
+  claim -slack <= total * area(a, b, reading) - parts.2 * area(a, b, c) <= slack
+
   low_error = total * reading.low - (parts.0 * a.low + parts.1 * b.low + parts.2 * c.low)
   high_error = total * reading.high - (parts.0 * a.high + parts.1 * b.high + parts.2 * c.high)
   (across, up) = (Int(b.low) - a.low, Int(b.high) - a.high)
@@ -85,11 +104,65 @@ proof fn blend_is_near_side(
     == parts.2 * area(a, b, c) + across * high_error - up * low_error
   scaled_error(across, high_error, total * noise)
   scaled_error(up, low_error, total * noise)
-  prove total * inward_area(a, b, c, reading) >= -total * noise * distance(a, b)
 }
 
 proof fn scaled_error(factor: Int, error: Int, most: Int) {
   require -most <= error <= most
 
   claim -max(factor, -factor) * most <= factor * error <= max(factor, -factor) * most
+}
+
+// With references that were accepted, no reading fits both a pure material and a mix without it.
+pub proof fn materials_are_never_confused(
+  calibration: Calibration,
+  first: Int,
+  second: Int,
+  reading: Reading,
+) {
+  spec tissue = calibration.references.tissue
+  spec bone = calibration.references.bone
+  spec dye = calibration.references.dye
+  spec noise = calibration.noise
+
+  claim not is_ambiguous(reading, noise, tissue, bone, dye, first, second)
+  claim not is_ambiguous(reading, noise, bone, dye, tissue, first, second)
+  claim not is_ambiguous(reading, noise, dye, tissue, bone, first, second)
+
+  far_corner_is_distinct(reading, noise, tissue, bone, dye, first, second)
+  far_corner_is_distinct(reading, noise, bone, dye, tissue, first, second)
+  far_corner_is_distinct(reading, noise, dye, tissue, bone, first, second)
+}
+
+// Whether a reading could be pure c, and also so many parts each of a and b.
+spec fn is_ambiguous(
+  reading: Reading,
+  noise: Int,
+  a: Reading,
+  b: Reading,
+  c: Reading,
+  a_parts: Int,
+  b_parts: Int,
+) -> Bool {
+  reads_as(reading, noise, a, b, c, (0, 0, 1))
+    and reads_as(reading, noise, a, b, c, (a_parts, b_parts, 0))
+}
+
+proof fn far_corner_is_distinct(
+  reading: Reading,
+  noise: i16,
+  a: Reading,
+  b: Reading,
+  c: Reading,
+  a_parts: Int,
+  b_parts: Int,
+) {
+  require 2 * Int(noise) * distance(a, b) < area(a, b, c).abs()
+
+  claim not is_ambiguous(reading, noise, a, b, c, a_parts, b_parts)
+
+  if is_ambiguous(reading, noise, a, b, c, a_parts, b_parts) {
+    area_follows_share(reading, noise, a, b, c, (0, 0, 1))
+    area_follows_share(reading, noise, a, b, c, (a_parts, b_parts, 0))
+    prove area(a, b, reading).abs() <= noise * distance(a, b)
+  }
 }

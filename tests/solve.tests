@@ -1,7 +1,7 @@
 import random
 import twoenergy { Calibration, Mix, Reading, References }
 import ./model
-import ./samples { any_calibration, borderline_reading, reading, typical, widest }
+import ./samples { any_calibration, any_reading, borderline_reading, reading, typical, widest }
 
 test "each reference is all of its own material" {
   calibration = Calibration(typical, 20)
@@ -73,5 +73,20 @@ test "the largest triangle and the most noise overflow nothing" {
   values = [-32768, -12000, -11999, -8000, 0, 8000, 11999, 12000, 32767]
   for low in values {
     for high in values { expect_model_agrees(calibration, reading(low, high)) }
+  }
+}
+
+test "bone shows no dye, and removing the dye leaves it as it was" (seed: u32) {
+  var rng = random.new(seed)
+  tissue = any_reading(edit rng, 200)
+  step = any_reading(edit rng, 70)
+  bone = reading(tissue.low + 100 * step.low, tissue.high + 100 * step.high)
+  references = References { tissue, bone, dye: any_reading(edit rng, 8000) }
+  calibration = Calibration(references, 5) catch :too_alike { return }
+
+  for percent in 0..=100 {
+    pixel = reading(tissue.low + percent * step.low, tissue.high + percent * step.high)
+    expected = Mix { bone: i16(100 * percent), dye: 0, without_dye: pixel.high }
+    expect calibration.solve(pixel) == expected
   }
 }
