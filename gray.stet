@@ -56,13 +56,8 @@ proof fn fraction_is_close(span: Int, steps: Int, fraction: Int) {
   claim -51 * span <= 100 * (shade * span - 255 * steps) <= 51 * span
 
   shortfall = (255 << 24) - fraction * span
-  rounding = steps * fraction + (1 << 23) - shade * (1 << 24)
   prove 0 <= shortfall < span
-  prove 0 <= rounding < 1 << 24
   prove 0 <= steps * shortfall <= 65_535 * span
-  prove 0 <= rounding * span <= (1 << 24) * span
-  prove (1 << 24) * (shade * span - 255 * steps)
-    == (1 << 23) * span - rounding * span - steps * shortfall
 }
 
 // One byte for each pixel, row by row from the top left.

@@ -59,10 +59,6 @@ proof fn blend_is_near_span(
   require is_blend(value, noise, a, b, c, parts)
 
   claim is_near_span(value, a, b, c, noise)
-
-  total = parts.0 + parts.1 + parts.2
-  (least, most) = (min(a, min(b, c)), max(a, max(b, c)))
-  prove total * least <= parts.0 * a + parts.1 * b + parts.2 * c <= total * most
 }
 
 proof fn blend_is_near_side(
@@ -102,8 +98,9 @@ proof fn area_follows_share(
   (across, up) = (Int(b.low) - a.low, Int(b.high) - a.high)
   prove total * area(a, b, reading)
     == parts.2 * area(a, b, c) + across * high_error - up * low_error
-  scaled_error(across, high_error, total * noise)
-  scaled_error(up, low_error, total * noise)
+
+  scaled_error(across, high_error, total * noise)  // The high-energy scan's part of the slack.
+  scaled_error(up, low_error, total * noise)       // The low-energy scan's part.
 }
 
 proof fn scaled_error(factor: Int, error: Int, most: Int) {
