@@ -14,5 +14,18 @@
 3. A higher value never appears darker in the gray view.
 4. The SIMD and plain versions flag exactly the same pixels.
 5. A real mix of the references is never flagged, as long as its noise is within the allowance.
-6. Bone is never passed off as dye, and removing the dye leaves bone as it was.
+6. Apart from noise, bone shows no dye, and removing the dye leaves bone as it was.
 7. A flagged pixel is never shown as dye, and never counts toward a measured amount.
+
+## Other rules
+- A reference must be within -8000 to 8000 HU, so that flags are exact in 32-bit lanes. A pixel can
+  be any 16-bit number.
+- The noise allowance is at least 1 HU, since readings are whole numbers.
+- Noise can take a share below 0% or above 100%. It isn't cut off, which would bias a mean.
+- A flagged pixel has 0 in the bone and dye maps, and keeps its high-energy reading in the view
+  with the dye removed.
+- A window's white is above its black, and both are 16-bit numbers. An odd width has its extra unit
+  above the level.
+- A region that reaches past the edge measures the pixels that are on the slice, and one with no
+  such pixel is refused. A region that's all flagged has counts and no amounts.
+- A standard deviation divides by the number of pixels, and not by one less.

@@ -1,4 +1,97 @@
 # twoenergy
 
-A Stet package that separates a pair of X-ray scan slices, taken at two energies, into maps of bone
-and contrast dye.
+Bone and contrast dye can look equally bright on one X-ray scan, but they fade differently at a
+higher energy. This Stet package takes two aligned slices and reference readings for tissue, bone
+and dye. It solves each pixel for its mix with SIMD, flags the pixels that no mix explains, and
+gives you material maps, a view with the dye removed, a dye overlay and measurements of regions.
+It's made for teaching, and not for diagnosis.
+
+## Use it
+Add this folder with `stet add DIR scans/twoenergy`.
+
+```stet
+import scans/twoenergy { Calibration, Circle, Reading, References, Slice, Window }
+
+fn main() {
+  // What each pure material reads at the low and the high energy, in Hounsfield units (HU).
+  references = References {
+    tissue: Reading { low: 50, high: 40 },
+    bone: Reading { low: 1550, high: 900 },
+    dye: Reading { low: 1050, high: 390 },
+  }
+
+  // Noise may move a reading by up to 20 HU. This fails if the references are too alike for that.
+  calibration = Calibration(references, 20)
+
+  // Bone, dye that's just as bright at the low energy, and air.
+  low = Slice(3, 1, [350, 350, -1000])
+  high = Slice(3, 1, [212, 145, -1000])
+  maps = calibration.separate(low, high)
+  Console.print("{maps.flags}")  // [false, false, true]
+
+  window = Window.centered(40, 400)
+  view = maps.without_dye.gray_view(window)
+  Console.print("{view.pixels.map(gray => Int(gray))}")  // [237, 127, 0]
+
+  // The orange starts at 8% dye, and is solid at 70%.
+  overlay = maps.dye_overlay(window, Window(800, 7000))
+  Console.print("{overlay.pixels.size} bytes of RGBA")  // 12 bytes of RGBA
+
+  measured = maps.measure(:circle(Circle { x: 1, y: 0, radius: 0 }))
+  if measured.amounts is some(amounts) {
+    Console.print("{amounts.dye_percent.mean}% dye")  // 30% dye
+  }
+}
+```
+
+| Call | What it gives |
+|-|-|
+| `Calibration(references, noise)` | Checked references. Each counts as 100%, so give the densest bone and the strongest dye that you expect. About four standard deviations is a good `noise`. |
+| `calibration.separate(low, high)` | `bone` and `dye` in hundredths of a percent, `without_dye` in HU on the high-energy scan, and `flags`. `separate_plain` does the same without SIMD, and `solve` does one pixel. |
+| `Window(black, white)`, `Window.centered(level, width)` | A display contrast, in the units of what it shows. |
+| `slice.gray_view(window)` | A byte for each pixel of a scan or a map. |
+| `maps.dye_overlay(window, dye_window)` | RGBA bytes: orange dye over the view without it, and flagged pixels in blue. |
+| `maps.measure(region)` | The mean, standard deviation and range of each map in a `:rectangle`, `:circle` or `:mask`. Flagged pixels are counted, and left out of those. |
+| `slice.measure(region)` | The same for every pixel of a scan, which is how to get a reference reading. |
+
+A pixel is **flagged** if no mix of the references comes within `noise` of both of its readings, as
+with air, fat and metal. Two scans can't expose a fourth material that happens to read like a mix.
+References are **too alike** if that much noise could move a material's share by half or more.
+
+## The demo
+    mkdir -p tmp && stet build demo/main.stet -o tmp/demo && tmp/demo
+
+It scans a made-up oval with rods of bone and dye, a narrowed vessel, fat and metal. It prints what
+each rod measures, and saves six pictures in tmp/views. Compare low.png, where the two rows of rods
+look the same, with overlay.png.
+
+## Speed
+bench/main.stet times a 512 x 512 slice. These are its best times on one core of a Xeon.
+
+| | `separate_plain` | `separate` | `gray_view` | `dye_overlay` | `measure`, largest circle |
+|-|-|-|-|-|-|
+| AVX-512 | 3.3 ms | 0.18 ms | 0.03 ms | 0.22 ms | 0.36 ms |
+| AVX2 | 3.3 ms | 0.32 ms | 0.06 ms | 0.29 ms | 0.36 ms |
+
+## What's proved
+These cover every call that returns.
+- References are accepted exactly when they're in range and not too alike. With accepted ones, no
+  reading is within the noise of both a pure material and a mix of the other two.
+- The SIMD and plain versions flag exactly the same pixels, and refuse only slices of different shapes.
+- A real mix is never flagged while its noise is within the allowance.
+- A higher value is never darker in the gray view. A window's ends are black and white, and each
+  gray between them is within 0.51 of a shade of a straight line.
+- A flagged pixel is more blue than red in the overlay, so it never has the dye's color.
+
+Contrast can't change a measurement, because `measure` takes no window, and drawing only reads the
+maps. The compiler enforces that.
+
+## What's only tested
+- That every pixel which no mix explains is flagged, and that shares and dye-free values are within
+  0.51 of a unit of the exact ones. Both are compared with an independent model.
+- That the SIMD and plain versions give the same shares and dye-free values. test/vectors.sh runs
+  the built code on every pair of readings from -1024 to 3071 HU, for two calibrations.
+- That bone without noise shows no dye, and reads the same with the dye removed.
+- Regions, measurements and the overlay's other colors.
+
+Some indexes and sums are checked at run time, and not proved to be in range.
