@@ -12,69 +12,119 @@ pub data Measurement { pixels: Int, flagged: Int, amounts: Amounts? }
 pub data Amounts { bone_percent: Statistics, dye_percent: Statistics, without_dye_hu: Statistics }
 
 pub fn Maps.measure(self, region: Region) -> Measurement fails RegionError {
-  runs = region.runs(@bone)
-  pixels = runs.sum(run => run.end - run.start)
-  bone = totals(@bone.values, runs, i => not @flags[i])
-  if bone.count == 0 {
+  var all = MapTotals {}
+  for batch in region.blocks(@bone).chunks(batch_size) { all = all.plus(@totals_in_lanes(batch)) }
+
+  MapTotals { pixels, mixes, bone, dye, without_dye } = all
+  if mixes == 0 {
     return Measurement { pixels, flagged: pixels, amounts: none }
   }
 
   amounts = Amounts {
-    bone_percent: bone.statistics(whole / 100),
-    dye_percent: totals(@dye.values, runs, i => not @flags[i]).statistics(whole / 100),
-    without_dye_hu: totals(@without_dye.values, runs, i => not @flags[i]).statistics(1),
+    bone_percent: bone.statistics(mixes, whole / 100),
+    dye_percent: dye.statistics(mixes, whole / 100),
+    without_dye_hu: without_dye.statistics(mixes, 1),
   }
 
-  Measurement { pixels, flagged: pixels - bone.count, amounts }
+  Measurement { pixels, flagged: pixels - mixes, amounts }
 }
 
 // Measures every pixel of a region, in the slice's own units. On a scan of a known material, this
 // gives its reference reading and the noise.
 pub fn Slice.measure(self, region: Region) -> Statistics fails RegionError {
-  totals(@values, region.runs(self), _ => true).statistics(1)
+  var pixels = 0, all = Totals {}
+  for batch in region.blocks(self).chunks(batch_size) {
+    (count, totals) = @totals_in_lanes(batch)
+    pixels += count
+    all = all.plus(totals)
+  }
+
+  all.statistics(pixels, 1)
 }
 
 // These are integers, so they don't depend on the order in which lanes are added up.
-data Totals { count: Int, sum: i128, squares: i128, least: i16, most: i16 }
+data Totals { sum: i128 = 0, squares: i128 = 0, least: i16 = 32_767, most: i16 = -32_768 }
 
-// The sum of this many values fits in a 32-bit lane.
-const block_size = 65_536
+fn Totals.plus(self, other: Totals) -> Totals {
+  Totals {
+    sum: @sum + other.sum,
+    squares: @squares + other.squares,
+    least: min(@least, other.least),
+    most: max(@most, other.most),
+  }
+}
 
-simd fn totals(values: [i16], runs: [Run], is_counted: fn(Int) -> Bool) -> Totals {
-  var all = Totals { count: 0, sum: 0, squares: 0, least: 32_767, most: -32_768 }
-  for run in runs {
-    for start in run.start..run.end by block_size {
-      var count: i32 = 0, sum: i32 = 0, squares = 0, least = all.least, most = all.most
-      for i in start..min(start + block_size, run.end) {
-        is_in = is_counted(i)
-        value = if is_in { i32(values[i]) } else { 0 }
-        count += if is_in { 1 } else { 0 }
-        sum += value
-        squares += value * value
-        least = min(least, if is_in { values[i] } else { 32_767 })
-        most = max(most, if is_in { values[i] } else { -32_768 })
-      }
+// The totals are of the `mixes`, which are those of the `pixels` that aren't flagged.
+data MapTotals {
+  pixels: Int = 0,
+  mixes: Int = 0,
+  bone: Totals = Totals {},
+  dye: Totals = Totals {},
+  without_dye: Totals = Totals {},
+}
 
-      all = Totals {
-        count: all.count + count,
-        sum: all.sum + sum,
-        squares: all.squares + squares,
-        least,
-        most,
-      }
-    }
+fn MapTotals.plus(self, other: MapTotals) -> MapTotals {
+  MapTotals {
+    pixels: @pixels + other.pixels,
+    mixes: @mixes + other.mixes,
+    bone: @bone.plus(other.bone),
+    dye: @dye.plus(other.dye),
+    without_dye: @without_dye.plus(other.without_dye),
+  }
+}
+
+simd fn Maps.totals_in_lanes(self, blocks: [Block]) -> MapTotals {
+  require blocks.size <= batch_size
+
+  simd512.enable()
+
+  var pixels = 0, mixes = 0, bone = Lanes {}, dye = Lanes {}, without_dye = Lanes {}
+  for i, block in blocks {
+    invariant bone.fits(i) and dye.fits(i) and without_dye.fits(i)
+    invariant 0 <= pixels <= 32 * i and 0 <= mixes <= 32 * i
+
+    pixels += block.bits.count_ones()
+    bits = block.bits & ~bits_at(@flags, block.start)
+    if bits == 0 { continue }
+
+    mixes += bits.count_ones()
+    bone.add(row_at(@bone.values, block.start), bits)
+    dye.add(row_at(@dye.values, block.start), bits)
+    without_dye.add(row_at(@without_dye.values, block.start), bits)
   }
 
-  all
+  MapTotals {
+    pixels,
+    mixes,
+    bone: bone.totals(),
+    dye: dye.totals(),
+    without_dye: without_dye.totals(),
+  }
+}
+
+simd fn Slice.totals_in_lanes(self, blocks: [Block]) -> (Int, Totals) {
+  require blocks.size <= batch_size
+
+  simd512.enable()
+
+  var pixels = 0, lanes = Lanes {}
+  for i, block in blocks {
+    invariant lanes.fits(i)
+
+    pixels += block.bits.count_ones()
+    lanes.add(row_at(@values, block.start), block.bits)
+  }
+
+  (pixels, lanes.totals())
 }
 
 // `unit` is how many steps of a value make 1 in the answer.
-fn Totals.statistics(self, unit: Int) -> Statistics {
-  require @count >= 1
+fn Totals.statistics(self, count: Int, unit: Int) -> Statistics {
+  require count >= 1
 
   // This difference is exact. In floats, a bright and even region would lose its digits.
-  spread = @count * @squares - @sum * @sum
-  divisor = F64(@count) * F64(unit)
+  spread = count * @squares - @sum * @sum
+  divisor = F64(count) * F64(unit)
   Statistics {
     mean: F64(@sum) / divisor,
     deviation: F64(spread).sqrt() / divisor,

@@ -21,59 +21,59 @@ RegionError is Shown {
   }
 }
 
-// Selected pixels that are next to each other, as positions in a slice's values.
-data Run { start: Int, end: Int }
-
-fn Region.runs(self, slice: Slice) -> List<Run> fails RegionError {
-  runs = match self {
-    :rectangle(rectangle) => rectangle.runs(slice)
-    :circle(circle) => circle.runs(slice)
-    :mask(mask) if mask.size == slice.values.size => mask_runs(mask)
-    :mask(_) => fail :wrong_mask_size
+// The blocks that have pixels of the region. Several may start at one place, but no two share a
+// pixel.
+simd fn Region.blocks(self, slice: Slice) -> List<Block> fails RegionError {
+  var blocks = with_room<Block>(512)
+  match self {
+    :rectangle(rectangle) =>
+      rectangle.each_run(slice, (start, end) => add_run(edit blocks, start, end))
+    :circle(circle) => circle.each_run(slice, (start, end) => add_run(edit blocks, start, end))
+    :mask(mask) => {
+      if mask.size != slice.values.size { fail :wrong_mask_size }
+      for start in 0..mask.size by block_size {
+        bits = bits_at(mask, start)
+        if bits != 0 { blocks.push(Block { start, bits }) }
+      }
+    }
   }
 
-  if runs.is_empty() { fail :no_pixels }
-  runs
+  if blocks.is_empty() { fail :no_pixels }
+  blocks
 }
 
-fn Rectangle.runs(self, slice: Slice) -> List<Run> {
-  var runs = List<Run>()
-  for y in max(Int(@top), 0)..min(Int(@top) + @height, slice.height) {
-    if row_run(slice, y, @left, Int(@left) + @width) is some(run) { runs.push(run) }
+// A run is some pixels that are next to each other, given as positions in a slice's values.
+inline fn Rectangle.each_run(self, slice: Slice, visit: fn(Size, Size)) {
+  (left, right) = (max(Int(@left), 0), min(Int(@left) + @width, slice.width))
+  (top, bottom) = (max(Int(@top), 0), min(Int(@top) + @height, slice.height))
+  if left >= right or top >= bottom { return }
+
+  if right - left == slice.width {
+    visit(top * slice.width, bottom * slice.width)
+  } else {
+    for y in top..bottom { visit(y * slice.width + left, y * slice.width + right) }
   }
-
-  runs
 }
 
-fn Circle.runs(self, slice: Slice) -> List<Run> {
+inline fn Circle.each_run(self, slice: Slice, visit: fn(Size, Size)) {
   radius = Int(@radius)
-  var runs = List<Run>()
   for y in max(@y - radius, 0)..min(@y + radius + 1, slice.height) {
     reach = (radius * radius - (y - @y) * (y - @y)).isqrt()
-    if row_run(slice, y, @x - reach, @x + reach + 1) is some(run) { runs.push(run) }
-  }
-
-  runs
-}
-
-// The pixels of row y from `left` up to `right`, or none if none of them is on the slice.
-fn row_run(slice: Slice, y: Int, left: Int, right: Int) -> Run? {
-  start = max(left, 0)
-  end = min(right, slice.width)
-  if start < end {
-    Run { start: y * slice.width + start, end: y * slice.width + end }
-  } else {
-    none
+    (left, right) = (max(@x - reach, 0), min(@x + reach + 1, slice.width))
+    if left < right { visit(y * slice.width + left, y * slice.width + right) }
   }
 }
 
-fn mask_runs(mask: [Bool]) -> List<Run> {
-  var runs = List<Run>(), at = 0
-  while mask[at..].find(true) is some(gap) {
-    start = at + gap
-    at = start + (mask[start..].find(false) else (mask.size - start))
-    runs.push(Run { start, end: at })
+// Blocks start at multiples of their size, so that reading one touches a single cache line.
+inline fn add_run(edit blocks: List<Block>, start: Size, end: Size) {
+  require start < end
+
+  var at: Size = start - start % block_size, bits = every_bit <<% (start % block_size)
+  while end - at > block_size {
+    blocks.push(Block { start: at, bits })
+    at += block_size
+    bits = every_bit
   }
 
-  runs
+  blocks.push(Block { start: at, bits: bits & (every_bit >> (block_size - (end - at))) })
 }

@@ -3,6 +3,7 @@
 
 pub module
 
+import masks
 import cpu/simd512
 
-part calibration, solve, slice, maps, vector, gray, overlay, region, measure, laws
+part calibration, solve, slice, block, maps, vector, gray, overlay, region, lanes, measure, laws

@@ -1,6 +1,7 @@
 // Runs every pair of readings on the standard CT scale through the package, as one 4096 x 4096
 // slice, and a sample of all the others. It panics at the first answer that isn't the plain one.
 import twoenergy { Calibration, Maps, Reading, Rectangle, References, Slice, Window }
+import ./compare
 
 fn main() {
   typical = references((50, 40), (1550, 900), (1050, 390))
@@ -12,6 +13,13 @@ fn main() {
 
   // An odd size leaves some pixels over after the last whole vector.
   sweep(Calibration(widest, 3999), 1287, step => min(51 * step - 32_768, 32_767))
+
+  // Made-up scans of many shapes, with regions and contrasts of every kind.
+  for seed in 0..3000 { compare.with_plain(seed, 1 + seed % 131, 1 + seed % 37) }
+  for seed in 0..12 { compare.with_plain(seed, 512, 512) }
+  for seed in 0..12 { compare.with_plain(seed, 301 + 47 * seed, 777) }
+  compare.with_plain(1, 1, 300_001)
+  compare.with_plain(2, 300_001, 1)
 }
 
 fn references(tissue: (i16, i16), bone: (i16, i16), dye: (i16, i16)) -> References {

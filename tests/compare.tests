@@ -1,0 +1,9 @@
+test "a small slice gets the plain versions' answers" (seed: u32, width: u8, height: u8) {
+  with_plain(seed, 1 + width % 70, 1 + height % 12)
+}
+
+test "a tall, a wide and a square slice get the plain versions' answers" {
+  set_time_limit(120s)
+  (width, height) = each((1, 5000), (5000, 1), (97, 101))
+  with_plain(each(0..3), width, height)
+}

@@ -1,0 +1,59 @@
+// Draws and measures a pixel at a time. The package has to give exactly these answers.
+import twoenergy { Amounts, Maps, Measurement, Region, Slice, Statistics }
+
+// Returns none if the region has no pixel of the slice.
+pub fn measure_maps(maps: Maps, region: Region) -> Measurement? {
+  selected = positions(region, maps.bone)
+  if selected.is_empty() { return none }
+
+  mixes = selected.filter(i => not maps.flags[i])
+  (pixels, flagged) = (selected.size, selected.size - mixes.size)
+  if mixes.is_empty() { return Measurement { pixels, flagged, amounts: none } }
+
+  amounts = Amounts {
+    bone_percent: statistics(maps.bone, mixes, 100.0),
+    dye_percent: statistics(maps.dye, mixes, 100.0),
+    without_dye_hu: statistics(maps.without_dye, mixes, 1.0),
+  }
+
+  Measurement { pixels, flagged, amounts }
+}
+
+pub fn measure_slice(slice: Slice, region: Region) -> Statistics? {
+  selected = positions(region, slice)
+  if selected.is_empty() { none } else { statistics(slice, selected, 1.0) }
+}
+
+fn positions(region: Region, slice: Slice) -> List<Int> {
+  var found = List<Int>()
+  for i in 0..slice.values.size {
+    (x, y) = (i % slice.width, i / slice.width)
+    is_in = match region {
+      :rectangle(r) => 0 <= x - r.left < r.width and 0 <= y - r.top < r.height
+      :circle(c) => c.radius >= 0 and (x - c.x).pow(2) + (y - c.y).pow(2) <= Int(c.radius).pow(2)
+      :mask(mask) => mask[i]
+    }
+
+    if is_in { found.push(i) }
+  }
+
+  found
+}
+
+fn statistics(slice: Slice, selected: [Int], unit: F64) -> Statistics {
+  var sum: i128 = 0, squares: i128 = 0, least = Int.max_value(), most = Int.min_value()
+  for i in selected {
+    value = Int(slice.values[i])
+    sum += value
+    squares += value * value
+    (least, most) = (min(least, value), max(most, value))
+  }
+
+  divisor = F64(selected.size) * unit
+  Statistics {
+    mean: F64(sum) / divisor,
+    deviation: F64(selected.size * squares - sum * sum).sqrt() / divisor,
+    least: F64(least) / unit,
+    most: F64(most) / unit,
+  }
+}
