@@ -60,18 +60,39 @@ proof fn fraction_is_close(span: Int, steps: Int, fraction: Int) {
   prove 0 <= steps * shortfall <= 65_535 * span
 }
 
+// A window in the form that 16-bit lanes need, with its fraction cut in two.
+type Ramp { black: i16, white: i16, upper: u16, lower: u16 }
+  where black < white, (Int(white) - black) * (Int(upper) * 65_536 + lower) <= 255 << 24
+
+fn Ramp.new(window: Window) -> Ramp {
+  gray_per_step = (u32(255) << 24) / u32(i32(window.white) - window.black)
+  Ramp {
+    black: window.black,
+    white: window.white,
+    upper: u16(gray_per_step >> 16),
+    lower: u16(gray_per_step & 0xffff),
+  }
+}
+
+// The same as `Window.gray`. The low 16 bits of its product can't affect the shade.
+inline fn Ramp.gray(self, value: i16) -> u16 {
+  steps = u16(i32(max(min(value, @white), @black)) - @black)
+  (steps * @upper + u16((u32(steps) * u32(@lower)) >> 16) + 128) >> 8
+}
+
 // One byte for each pixel, row by row from the top left.
 pub data GrayImage { width: Size, height: Size, pixels: List<u8> }
 
 // Draws a scan or a map.
 pub simd fn Slice.gray_view(self, window: Window) -> GrayImage {
   claim result.width == @width and result.height == @height and result.pixels.size == @values.size
-  claim every i, value in @values { result.pixels[i] == window.gray(value) }
+  tested claim every i, value in @values { result.pixels[i] == window.gray(value) }
 
   simd512.enable()
 
+  ramp = Ramp(window)
   var pixels = with_room<u8>(@values.size)
-  for value in @values { pixels.push(window.gray(value)) }
+  for value in @values { pixels.push(u8(ramp.gray(value))) }
   GrayImage { width: @width, height: @height, pixels }
 }
 
