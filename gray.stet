@@ -60,6 +60,9 @@ proof fn fraction_is_close(span: Int, steps: Int, fraction: Int) {
   prove 0 <= steps * shortfall <= 65_535 * span
 }
 
+// A byte of an image, while it's in a 16-bit lane.
+type Shade = u16 where it <= 255
+
 // A window in the form that 16-bit lanes need, with its fraction cut in two.
 type Ramp { black: i16, white: i16, upper: u16, lower: u16 }
   where black < white, (Int(white) - black) * (Int(upper) * 65_536 + lower) <= 255 << 24
@@ -75,7 +78,7 @@ fn Ramp.new(window: Window) -> Ramp {
 }
 
 // The same as `Window.gray`. The low 16 bits of its product can't affect the shade.
-inline fn Ramp.gray(self, value: i16) -> u16 {
+inline fn Ramp.gray(self, value: i16) -> Shade {
   steps = u16(i32(max(min(value, @white), @black)) - @black)
   (steps * @upper + u16((u32(steps) * u32(@lower)) >> 16) + 128) >> 8
 }

@@ -12,33 +12,74 @@ pub simd fn Maps.dye_overlay(self, window: Window, dye_window: Window) -> ColorI
   claim result.pixels.size == 4 * @flags.size
 
   // A flagged pixel is more blue than red, so it can't be taken for dye.
-  claim every i, is_flagged in @flags {
+  tested claim every i, is_flagged in @flags {
     if is_flagged { result.pixels[4 * i + 2] > result.pixels[4 * i] }
   }
 
   simd512.enable()
 
-  count = @flags.size
-  var pixels = List.filled(4 * count, u8(0))
-  for i in 0..count {
-    gray = window.gray(@without_dye.values[i])
-    color = overlay_color(gray, dye_window.gray(@dye.values[i]), @flags[i])
-    pixels[4 * i] = color.red
-    pixels[4 * i + 1] = color.green
-    pixels[4 * i + 2] = color.blue
-    pixels[4 * i + 3] = 255
+  (ramp, dye_ramp) = (Ramp(window), Ramp(dye_window))
+  (values, dyes, flags) = (@without_dye.values[..], @dye.values[..], @flags[..])
+  var pixels = with_room<u8>(4 * flags.size)
+  for n in 0..flags.size / block_size {
+    at = n * block_size
+
+    // Most blocks need no blending, because they're all air or have no dye to show.
+    flagged = masks.bitmask_x32(k => flags[at + k])
+    if flagged == every_bit and ramp.is_all_black(values, at) {
+      pixels.extend(rgba(_ => overlay_color(0, 0, true)))
+    } else if flagged == 0 and dye_ramp.is_all_black(dyes, at) {
+      pixels.extend(rgba(k => Color.gray(ramp.gray(values[at + k]))))
+    } else {
+      pixels.extend(rgba(k => {
+        overlay_color(ramp.gray(values[at + k]), dye_ramp.gray(dyes[at + k]), flags[at + k])
+      }))
+    }
+  }
+
+  for i in flags.size.round_down(block_size)..flags.size {
+    color = overlay_color(ramp.gray(values[i]), dye_ramp.gray(dyes[i]), flags[i])
+    pixels.extend([u8(color.red), u8(color.green), u8(color.blue), 255])
   }
 
   ColorImage { width: @dye.width, height: @dye.height, pixels }
 }
 
-data Color { red: u8, green: u8, blue: u8 }
+inline fn Ramp.is_all_black(self, values: [i16], at: Size) -> Bool {
+  require at + block_size <= values.size
+
+  masks.bitmask_x32(k => values[at + k] > @black) == 0
+}
+
+// Pairing the bytes in 16-bit lanes first leaves just two shuffles to put them in order.
+inline fn rgba(color_at: fn(masks.Lane32) -> Color) -> [u8; 4 * block_size] {
+  var red_green = [u16(0); block_size], blue_alpha = [u16(0); block_size]
+  for k in 0..block_size {
+    color = color_at(k)
+    red_green[k] = color.red | (color.green << 8)
+    blue_alpha[k] = color.blue | 0xff00
+  }
+
+  var bytes = [u8(0); 4 * block_size]
+  for k in 0..block_size {
+    bytes[4 * k] = u8(red_green[k] & 255)
+    bytes[4 * k + 1] = u8(red_green[k] >> 8)
+    bytes[4 * k + 2] = u8(blue_alpha[k] & 255)
+    bytes[4 * k + 3] = u8(blue_alpha[k] >> 8)
+  }
+
+  bytes
+}
+
+data Color { red: Shade, green: Shade, blue: Shade }
+
+inline fn Color.gray(shade: Shade) -> Color { Color { red: shade, green: shade, blue: shade } }
 
 const dye_color = Color { red: 255, green: 130, blue: 0 }
 const flag_color = Color { red: 30, green: 70, blue: 200 }
-const flag_opacity: u8 = 80
+const flag_opacity: Shade = 80
 
-inline fn overlay_color(gray: u8, dye_opacity: u8, is_flagged: Bool) -> Color {
+inline fn overlay_color(gray: Shade, dye_opacity: Shade, is_flagged: Bool) -> Color {
   opacity = if is_flagged { flag_opacity } else { dye_opacity }
   Color {
     red: blend(gray, if is_flagged { flag_color.red } else { dye_color.red }, opacity),
@@ -47,6 +88,6 @@ inline fn overlay_color(gray: u8, dye_opacity: u8, is_flagged: Bool) -> Color {
   }
 }
 
-inline fn blend(under: u8, over: u8, opacity: u8) -> u8 {
-  u8((u16(under) * u16(255 - opacity) + u16(over) * u16(opacity) + 127) / 255)
+inline fn blend(under: Shade, over: Shade, opacity: Shade) -> Shade {
+  (under * (255 - opacity) + over * opacity + 127) / 255
 }

@@ -1,6 +1,8 @@
 // Makes up a scan, and panics unless the package gives the plain versions' answers on it.
 import random { Rng }
-import twoenergy { Calibration, Circle, Maps, Reading, Rectangle, References, Region, Slice }
+import twoenergy {
+  Calibration, Circle, Maps, Reading, Rectangle, References, Region, Slice, Window,
+}
 import ./plain
 
 pub fn with_plain(seed: Int, width: Size, height: Size) {
@@ -13,8 +15,23 @@ pub fn with_plain(seed: Int, width: Size, height: Size) {
   maps = calibration.separate(low, high)
   if maps != calibration.separate_plain(low, high) { panic("the maps differ") }
 
+  for _ in 0..2 {
+    window = any_window(edit rng, maps.without_dye)
+    compare_views(maps, window, any_window(edit rng, maps.dye))
+  }
+
   for _ in 0..4 {
     compare_measurements(maps, low, any_region(edit rng, width, height))
+  }
+}
+
+fn compare_views(maps: Maps, window: Window, dye_window: Window) {
+  if maps.without_dye.gray_view(window) != plain.gray_view(maps.without_dye, window) {
+    panic("a gray view differs")
+  }
+
+  if maps.dye_overlay(window, dye_window) != plain.dye_overlay(maps, window, dye_window) {
+    panic("an overlay differs")
   }
 }
 
@@ -89,6 +106,13 @@ fn any_material(edit rng: Rng, references: References) -> Reading {
     5 => Reading { low: -9000, high: -9000 }
     else => any_reading(edit rng, 9000)
   }
+}
+
+// Its black is at or beside one of the slice's values, where a shortcut could be off by one.
+fn any_window(edit rng: Rng, slice: Slice) -> Window {
+  value = slice.values[rng.below(slice.values.size)]
+  black = min(Int(jitter(edit rng, value, 1)), 32_766)
+  Window(black, min(black + rng.between(1, 1 << rng.between(0, 16)), 32_767))
 }
 
 fn any_region(edit rng: Rng, width: Size, height: Size) -> Region {

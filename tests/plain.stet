@@ -1,5 +1,28 @@
 // Draws and measures a pixel at a time. The package has to give exactly these answers.
-import twoenergy { Amounts, Maps, Measurement, Region, Slice, Statistics }
+import twoenergy {
+  Amounts, ColorImage, GrayImage, Maps, Measurement, Region, Slice, Statistics, Window,
+}
+
+pub fn gray_view(slice: Slice, window: Window) -> GrayImage {
+  pixels = slice.values.map(value => window.gray(value))
+  GrayImage { width: slice.width, height: slice.height, pixels }
+}
+
+pub fn dye_overlay(maps: Maps, window: Window, dye_window: Window) -> ColorImage {
+  var pixels = List<u8>()
+  for i, is_flagged in maps.flags {
+    gray = Int(window.gray(maps.without_dye.values[i]))
+    tint = if is_flagged { [30, 70, 200] } else { [255, 130, 0] }
+    opacity = if is_flagged { 80 } else { Int(dye_window.gray(maps.dye.values[i])) }
+    for over in tint {
+      pixels.push(u8((gray * (255 - opacity) + over * opacity + 127) / 255))
+    }
+
+    pixels.push(255)
+  }
+
+  ColorImage { width: maps.dye.width, height: maps.dye.height, pixels }
+}
 
 // Returns none if the region has no pixel of the slice.
 pub fn measure_maps(maps: Maps, region: Region) -> Measurement? {
