@@ -7,6 +7,10 @@ import hint
 const block_size = 32
 const every_bit: u32 = 0xffff_ffff
 
+// A study is far larger than the caches, so most loops here wait for memory. The processor's own
+// prefetching doesn't keep up, so they ask for what they'll read or write this many pixels later.
+const lookahead = 1024
+
 // Some of a block's pixels. Bit k is set for the pixel at `start + k`.
 data Block { start: Size, bits: u32 }
 

@@ -94,8 +94,20 @@ pub simd fn Slice.gray_view(self, window: Window) -> GrayImage {
   simd512.enable()
 
   ramp = Ramp(window)
-  var pixels = with_room<u8>(@values.size)
-  for value in @values { pixels.push(u8(ramp.gray(value))) }
+  values = @values[..]
+  var pixels = with_room<u8>(values.size)
+  for n in 0..values.size / 64 {
+    at = 64 * n
+    values.prefetch(at + lookahead)
+    values.prefetch(at + lookahead + 32)
+    pixels.prefetch(at + lookahead)
+
+    var row = [u8(0); 64]
+    for k in 0..64 { row[k] = u8(ramp.gray(values[at + k])) }
+    pixels.extend(row)
+  }
+
+  for i in values.size / 64 * 64..values.size { pixels.push(u8(ramp.gray(values[i]))) }
   GrayImage { width: @width, height: @height, pixels }
 }
 

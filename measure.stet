@@ -12,8 +12,9 @@ pub data Measurement { pixels: Int, flagged: Int, amounts: Amounts? }
 pub data Amounts { bone_percent: Statistics, dye_percent: Statistics, without_dye_hu: Statistics }
 
 pub fn Maps.measure(self, region: Region) -> Measurement fails RegionError {
+  blocks = region.blocks(@bone)
   var all = MapTotals {}
-  for batch in region.blocks(@bone).chunks(batch_size) { all = all.plus(@totals_in_lanes(batch)) }
+  for start in 0..blocks.size by batch_size { all = all.plus(@first_batch_totals(blocks[start..])) }
 
   MapTotals { pixels, mixes, bone, dye, without_dye } = all
   if mixes == 0 {
@@ -73,24 +74,35 @@ fn MapTotals.plus(self, other: MapTotals) -> MapTotals {
   }
 }
 
-simd fn Maps.totals_in_lanes(self, blocks: [Block]) -> MapTotals {
-  require blocks.size <= batch_size
-
+simd fn Maps.first_batch_totals(self, blocks: [Block]) -> MapTotals {
   simd512.enable()
 
+  (bones, dyes, without_dyes, flags) =
+    (@bone.values[..], @dye.values[..], @without_dye.values[..], @flags[..])
   var pixels = 0, mixes = 0, bone = Lanes {}, dye = Lanes {}, without_dye = Lanes {}
-  for i, block in blocks {
+  for i in 0..min(blocks.size, batch_size) {
     invariant bone.fits(i) and dye.fits(i) and without_dye.fits(i)
     invariant 0 <= pixels <= 32 * i and 0 <= mixes <= 32 * i
 
+    if i + 64 < blocks.size { flags.prefetch(blocks[i + 64].start) }
+    if i + 24 < blocks.size {
+      ahead = blocks[i + 24].start
+      if bits_at(flags, ahead) != every_bit {
+        bones.prefetch(ahead)
+        dyes.prefetch(ahead)
+        without_dyes.prefetch(ahead)
+      }
+    }
+
+    block = blocks[i]
     pixels += block.bits.count_ones()
-    bits = block.bits & ~bits_at(@flags, block.start)
+    bits = block.bits & ~bits_at(flags, block.start)
     if bits == 0 { continue }
 
     mixes += bits.count_ones()
-    bone.add(row_at(@bone.values, block.start), bits)
-    dye.add(row_at(@dye.values, block.start), bits)
-    without_dye.add(row_at(@without_dye.values, block.start), bits)
+    bone.add(row_at(bones, block.start), bits)
+    dye.add(row_at(dyes, block.start), bits)
+    without_dye.add(row_at(without_dyes, block.start), bits)
   }
 
   MapTotals {

@@ -23,6 +23,12 @@ pub simd fn Maps.dye_overlay(self, window: Window, dye_window: Window) -> ColorI
   var pixels = with_room<u8>(4 * flags.size)
   for n in 0..flags.size / block_size {
     at = n * block_size
+    ahead = at + lookahead
+    values.prefetch(ahead)
+    flags.prefetch(ahead + lookahead)
+    if flags.get(ahead) == false { dyes.prefetch(ahead) }
+    pixels.prefetch(4 * ahead)
+    pixels.prefetch(4 * ahead + 64)
 
     // Most blocks need no blending, because they're all air or have no dye to show.
     flagged = masks.bitmask_x32(k => flags[at + k])

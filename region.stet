@@ -32,6 +32,7 @@ simd fn Region.blocks(self, slice: Slice) -> List<Block> fails RegionError {
     :mask(mask) => {
       if mask.size != slice.values.size { fail :wrong_mask_size }
       for start in 0..mask.size by block_size {
+        mask.prefetch(start + 2 * lookahead)
         bits = bits_at(mask, start)
         if bits != 0 { blocks.push(Block { start, bits }) }
       }
@@ -68,12 +69,18 @@ inline fn Circle.each_run(self, slice: Slice, visit: fn(Size, Size)) {
 inline fn add_run(edit blocks: List<Block>, start: Size, end: Size) {
   require start < end
 
-  var at: Size = start - start % block_size, bits = every_bit <<% (start % block_size)
-  while end - at > block_size {
-    blocks.push(Block { start: at, bits })
-    at += block_size
-    bits = every_bit
-  }
+  (first, last) = (start / block_size, (end - 1) / block_size)
+  head = every_bit <<% (start % block_size)
+  tail = every_bit >> (block_size - 1 - (end - 1) % block_size)
+  if first == last {
+    blocks.push(Block { start: first * block_size, bits: head & tail })
+  } else {
+    blocks.reserve(last - first + 1)
+    blocks.push(Block { start: first * block_size, bits: head })
+    for n in first + 1..last {
+      blocks.push(Block { start: n * block_size, bits: every_bit })
+    }
 
-  blocks.push(Block { start: at, bits: bits & (every_bit >> (block_size - (end - at))) })
+    blocks.push(Block { start: last * block_size, bits: tail })
+  }
 }
