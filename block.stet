@@ -7,6 +7,12 @@ import hint
 const block_size = 32
 const every_bit: u32 = 0xffff_ffff
 
+// Threads share out a slice in bands of this many pixels. Every job uses the same bands, so that a
+// core tends to get those that are in its cache from the job before.
+const band_size = 16_384
+
+fn Slice.band_count(self) -> Size { @values.size.ceil_div(band_size) }
+
 // A study is far larger than the caches, so most loops here wait for memory. The processor's own
 // prefetching doesn't keep up, so they ask for what they'll read or write this many pixels later.
 const lookahead = 1024

@@ -87,28 +87,36 @@ inline fn Ramp.gray(self, value: i16) -> Shade {
 pub data GrayImage { width: Size, height: Size, pixels: List<u8> }
 
 // Draws a scan or a map.
-pub simd fn Slice.gray_view(self, window: Window) -> GrayImage {
+pub fn Slice.gray_view(self, window: Window) -> GrayImage {
   claim result.width == @width and result.height == @height and result.pixels.size == @values.size
   tested claim every i, value in @values { result.pixels[i] == window.gray(value) }
 
+  ramp = Ramp(window)
+  var pixels = List.filled(@values.size, u8(0))
+  parallel.each_index(@band_count(), n => {
+    draw_over_black(edit pixels.chunk_up_to(n, band_size), @values.chunk_up_to(n, band_size), ramp)
+  })
+
+  GrayImage { width: @width, height: @height, pixels }
+}
+
+// Another core may have cleared the pixels, so it's much quicker to skip one than to write it.
+simd fn draw_over_black(edit pixels: [u8], values: [i16], ramp: Ramp) {
+  require pixels.size == values.size
+
   simd512.enable()
 
-  ramp = Ramp(window)
-  values = @values[..]
-  var pixels = with_room<u8>(values.size)
   for n in 0..values.size / 64 {
     at = 64 * n
     values.prefetch(at + lookahead)
     values.prefetch(at + lookahead + 32)
-    pixels.prefetch(at + lookahead)
+    if masks.bitmask_x64(k => values[at + k] > ramp.black) == 0 { continue }
 
-    var row = [u8(0); 64]
-    for k in 0..64 { row[k] = u8(ramp.gray(values[at + k])) }
-    pixels.extend(row)
+    pixels.prefetch(at + lookahead)
+    for i in at..at + 64 { pixels[i] = u8(ramp.gray(values[i])) }
   }
 
-  for i in values.size / 64 * 64..values.size { pixels.push(u8(ramp.gray(values[i]))) }
-  GrayImage { width: @width, height: @height, pixels }
+  for i in values.size / 64 * 64..values.size { pixels[i] = u8(ramp.gray(values[i])) }
 }
 
 pub proof fn higher_is_never_darker(slice: Slice, window: Window, a: Size, b: Size) {

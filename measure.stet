@@ -12,11 +12,11 @@ pub data Measurement { pixels: Int, flagged: Int, amounts: Amounts? }
 pub data Amounts { bone_percent: Statistics, dye_percent: Statistics, without_dye_hu: Statistics }
 
 pub fn Maps.measure(self, region: Region) -> Measurement fails RegionError {
-  blocks = region.blocks(@bone)
   var all = MapTotals {}
-  for start in 0..blocks.size by batch_size { all = all.plus(@first_batch_totals(blocks[start..])) }
+  for part in region.map_parts(@bone, blocks => @totals(blocks)) { all = all.plus(part) }
 
   MapTotals { pixels, mixes, bone, dye, without_dye } = all
+  if pixels == 0 { fail :no_pixels }
   if mixes == 0 {
     return Measurement { pixels, flagged: pixels, amounts: none }
   }
@@ -34,12 +34,12 @@ pub fn Maps.measure(self, region: Region) -> Measurement fails RegionError {
 // gives its reference reading and the noise.
 pub fn Slice.measure(self, region: Region) -> Statistics fails RegionError {
   var pixels = 0, all = Totals {}
-  for batch in region.blocks(self).chunks(batch_size) {
-    (count, totals) = @totals_in_lanes(batch)
+  for (count, part) in region.map_parts(self, blocks => @totals(blocks)) {
     pixels += count
-    all = all.plus(totals)
+    all = all.plus(part)
   }
 
+  if pixels == 0 { fail :no_pixels }
   all.statistics(pixels, 1)
 }
 
@@ -72,6 +72,12 @@ fn MapTotals.plus(self, other: MapTotals) -> MapTotals {
     dye: @dye.plus(other.dye),
     without_dye: @without_dye.plus(other.without_dye),
   }
+}
+
+fn Maps.totals(self, blocks: [Block]) -> MapTotals {
+  var all = MapTotals {}
+  for start in 0..blocks.size by batch_size { all = all.plus(@first_batch_totals(blocks[start..])) }
+  all
 }
 
 simd fn Maps.first_batch_totals(self, blocks: [Block]) -> MapTotals {
@@ -112,6 +118,17 @@ simd fn Maps.first_batch_totals(self, blocks: [Block]) -> MapTotals {
     dye: dye.totals(),
     without_dye: without_dye.totals(),
   }
+}
+
+fn Slice.totals(self, blocks: [Block]) -> (Int, Totals) {
+  var pixels = 0, all = Totals {}
+  for batch in blocks.chunks(batch_size) {
+    (count, part) = @totals_in_lanes(batch)
+    pixels += count
+    all = all.plus(part)
+  }
+
+  (pixels, all)
 }
 
 simd fn Slice.totals_in_lanes(self, blocks: [Block]) -> (Int, Totals) {

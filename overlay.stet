@@ -8,7 +8,7 @@ pub data ColorImage { width: Size, height: Size, pixels: List<u8> }
 // Draws the dye in orange, over the view with the dye removed. `window` sets that view's contrast,
 // and `dye_window` the shares of dye over which the orange goes from clear to solid. Flagged pixels
 // are tinted blue.
-pub simd fn Maps.dye_overlay(self, window: Window, dye_window: Window) -> ColorImage {
+pub fn Maps.dye_overlay(self, window: Window, dye_window: Window) -> ColorImage {
   claim result.pixels.size == 4 * @flags.size
 
   // A flagged pixel is more blue than red, so it can't be taken for dye.
@@ -16,39 +16,82 @@ pub simd fn Maps.dye_overlay(self, window: Window, dye_window: Window) -> ColorI
     if is_flagged { result.pixels[4 * i + 2] > result.pixels[4 * i] }
   }
 
+  (ramp, dye_ramp) = (Ramp(window), Ramp(dye_window))
+  var pixels = air_pixels(@flags.size)
+  parallel.each_index(@dye.band_count(), n => {
+    draw_over_air(
+      edit pixels.chunk_up_to(n, 4 * band_size),
+      @without_dye.values.chunk_up_to(n, band_size),
+      @dye.values.chunk_up_to(n, band_size),
+      @flags.chunk_up_to(n, band_size),
+      ramp,
+      dye_ramp,
+    )
+  })
+
+  ColorImage { width: @dye.width, height: @dye.height, pixels }
+}
+
+// One thread has to fill the image before the others can draw on it, so it uses the commonest
+// color, which is that of a flagged pixel over black.
+simd fn air_pixels(count: Size) -> List<u8> {
   simd512.enable()
 
-  (ramp, dye_ramp) = (Ramp(window), Ramp(dye_window))
-  (values, dyes, flags) = (@without_dye.values[..], @dye.values[..], @flags[..])
-  var pixels = with_room<u8>(4 * flags.size)
+  air = rgba(_ => overlay_color(0, 0, true))
+  var pixels = with_room<u8>(4 * count)
+  for n in 0..count / block_size {
+    pixels.prefetch(4 * (n * block_size + lookahead))
+    pixels.prefetch(4 * (n * block_size + lookahead) + 64)
+    pixels.extend(air)
+  }
+
+  pixels.extend(air[..4 * (count % block_size)])
+  pixels
+}
+
+simd fn draw_over_air(
+  edit pixels: [u8],
+  values: [i16],
+  dyes: [i16],
+  flags: [Bool],
+  ramp: Ramp,
+  dye_ramp: Ramp,
+) {
+  require values.size == flags.size, dyes.size == flags.size, pixels.size == 4 * flags.size
+
+  simd512.enable()
+
   for n in 0..flags.size / block_size {
     at = n * block_size
     ahead = at + lookahead
     values.prefetch(ahead)
     flags.prefetch(ahead + lookahead)
-    if flags.get(ahead) == false { dyes.prefetch(ahead) }
-    pixels.prefetch(4 * ahead)
-    pixels.prefetch(4 * ahead + 64)
+    if flags.get(ahead) == false {
+      dyes.prefetch(ahead)
+      pixels.prefetch(4 * ahead)
+      pixels.prefetch(4 * ahead + 64)
+    }
 
-    // Most blocks need no blending, because they're all air or have no dye to show.
     flagged = masks.bitmask_x32(k => flags[at + k])
-    if flagged == every_bit and ramp.is_all_black(values, at) {
-      pixels.extend(rgba(_ => overlay_color(0, 0, true)))
-    } else if flagged == 0 and dye_ramp.is_all_black(dyes, at) {
-      pixels.extend(rgba(k => Color.gray(ramp.gray(values[at + k]))))
+    if flagged == every_bit and ramp.is_all_black(values, at) { continue }
+
+    // Most other blocks need no blending, because they have no dye to show.
+    edit block = pixels.chunk(n, 4 * block_size)
+    if flagged == 0 and dye_ramp.is_all_black(dyes, at) {
+      block.copy_from(rgba(k => Color.gray(ramp.gray(values[at + k]))))
     } else {
-      pixels.extend(rgba(k => {
+      block.copy_from(rgba(k => {
         overlay_color(ramp.gray(values[at + k]), dye_ramp.gray(dyes[at + k]), flags[at + k])
       }))
     }
   }
 
-  for i in flags.size.round_down(block_size)..flags.size {
+  for i in flags.size / block_size * block_size..flags.size {
     color = overlay_color(ramp.gray(values[i]), dye_ramp.gray(dyes[i]), flags[i])
-    pixels.extend([u8(color.red), u8(color.green), u8(color.blue), 255])
+    pixels[4 * i] = u8(color.red)
+    pixels[4 * i + 1] = u8(color.green)
+    pixels[4 * i + 2] = u8(color.blue)
   }
-
-  ColorImage { width: @dye.width, height: @dye.height, pixels }
 }
 
 inline fn Ramp.is_all_black(self, values: [i16], at: Size) -> Bool {

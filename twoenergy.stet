@@ -4,6 +4,7 @@
 pub module
 
 import masks
+import parallel
 import cpu/simd512
 
 part calibration, solve, slice, block, maps, vector, gray, overlay, region, lanes, measure, laws
