@@ -18,7 +18,7 @@ pub fn Calibration.separate(self, low: Slice, high: Slice) -> Maps fails SliceEr
   claim if succeeds { @are_right_flags(result.flags, low.values, high.values) }
 
   if not low.has_shape_of(high) { fail :different_shapes }
-  solve_in_lanes(Solver.new(self), low.values, high.values).into_maps(low)
+  solve_in_bands(Solver.new(self), low.values, high.values).into_maps(low)
 }
 
 // Gives the same answers as `separate`, a pixel at a time.

@@ -44,6 +44,13 @@ fn Span.new(a: i16, b: i16, c: i16, noise: i16) -> Span {
 
 inline fn Span.has(self, value: i16) -> Bool { (value >= @least) & (value <= @most) }
 
+// Whether it has none of the 64 values from `start` on.
+inline fn Span.has_none(self, values: [i16], start: Size) -> Bool {
+  require start + 64 <= values.size
+
+  masks.bitmask_x64(k => @has(values[start + k])) == 0
+}
+
 data Solver {
   low_span: Span,
   high_span: Span,
@@ -84,33 +91,104 @@ inline fn Solver.is_mix(self, low: i16, high: i16) -> Bool {
     & @dye.allows(low, high)
 }
 
-simd fn solve_in_lanes(solver: Solver, low: [i16], high: [i16]) -> Columns {
+fn solve_in_bands(solver: Solver, low: [i16], high: [i16]) -> Columns {
   require high.size == low.size
 
   claim result.flags.size == low.size
-  claim every i in 0..low.size { result.flags[i] == not solver.is_mix(low[i], high[i]) }
+  tested claim every i in 0..low.size { result.flags[i] == not solver.is_mix(low[i], high[i]) }
+
+  var columns = Columns.blank(low.size)
+  edit bone = columns.bone[..]
+  edit dye = columns.dye[..]
+  edit without_dye = columns.without_dye[..]
+  edit flags = columns.flags[..]
+  parallel.each_index(low.size.ceil_div(band_size), n => {
+    solve_in_lanes(
+      solver,
+      low.chunk_up_to(n, band_size),
+      high.chunk_up_to(n, band_size),
+      edit bone.chunk_up_to(n, band_size),
+      edit dye.chunk_up_to(n, band_size),
+      edit without_dye.chunk_up_to(n, band_size),
+      edit flags.chunk_up_to(n, band_size),
+    )
+  })
+
+  columns
+}
+
+// Filling the lists takes longer than solving, so each gets a thread unless they're short.
+fn Columns.blank(size: Size) -> Columns {
+  claim result.flags.size == size and every i in 0..size { result.flags[i] }
+
+  if size <= band_size {
+    return Columns {
+      bone: zeros(size),
+      dye: zeros(size),
+      without_dye: zeros(size),
+      flags: List.filled(size, true),
+    }
+  }
+
+  ((bone, dye), (without_dye, flags)) = parallel.both_complete(
+    () => parallel.both_complete(() => zeros(size), () => zeros(size)),
+    () => parallel.both_complete(() => zeros(size), () => List.filled(size, true)),
+  )
+
+  Columns { bone, dye, without_dye, flags }
+}
+
+fn zeros(size: Size) -> List<i16> { List.filled(size, 0) }
+
+// The columns start out blank, which in air is right for all but `without_dyes`.
+simd fn solve_in_lanes(
+  solver: Solver,
+  low: [i16],
+  high: [i16],
+  edit bones: [i16],
+  edit dyes: [i16],
+  edit without_dyes: [i16],
+  edit flags: [Bool],
+) {
+  require high.size == low.size, bones.size == low.size, dyes.size == low.size
+  require without_dyes.size == low.size, flags.size == low.size
 
   simd512.enable()
 
-  // Pushing beats filling with zeros first, but it's only vectorized for lists that are locals.
-  var bones = with_room<i16>(low.size), dyes = with_room<i16>(low.size)
-  var without_dyes = with_room<i16>(low.size), flags = with_room<Bool>(low.size)
-  for i in 0..low.size {
-    bone_area = solver.bone.area(low[i], high[i])
-    dye_area = solver.dye.area(low[i], high[i])
-    is_mix = solver.is_mix(low[i], high[i])
+  for start in 0..low.size by 64 {
+    for half in 0..2 {
+      ahead = start + lookahead + 32 * half
+      high.prefetch(ahead + lookahead)
+      without_dyes.prefetch(ahead)
+      if high.get(ahead) is some(value) and solver.high_span.has(value) {
+        low.prefetch(ahead)
+        bones.prefetch(ahead)
+        dyes.prefetch(ahead)
+        flags.prefetch(ahead)
+      }
+    }
 
-    bone = nearest_in_lane(F32(bone_area) * solver.share_per_area)
-    dye = nearest_in_lane(F32(dye_area) * solver.share_per_area)
-    without_dye = solver.tissue_hu +% nearest_in_lane(F32(bone_area) * solver.hu_per_bone_area)
+    // In air, one scan is enough to flag a pixel.
+    if start + 64 <= low.size and solver.high_span.has_none(high, start) {
+      without_dyes[start..start + 64].copy_from(high[start..start + 64])
+      continue
+    }
 
-    bones.push(if is_mix { bone } else { 0 })
-    dyes.push(if is_mix { dye } else { 0 })
-    without_dyes.push(if is_mix { without_dye } else { high[i] })
-    flags.push(not is_mix)
+    for i in start..min(start + 64, low.size) {
+      bone_area = solver.bone.area(low[i], high[i])
+      dye_area = solver.dye.area(low[i], high[i])
+      is_mix = solver.is_mix(low[i], high[i])
+
+      bone = nearest_in_lane(F32(bone_area) * solver.share_per_area)
+      dye = nearest_in_lane(F32(dye_area) * solver.share_per_area)
+      without_dye = solver.tissue_hu +% nearest_in_lane(F32(bone_area) * solver.hu_per_bone_area)
+
+      bones[i] = if is_mix { bone } else { 0 }
+      dyes[i] = if is_mix { dye } else { 0 }
+      without_dyes[i] = if is_mix { without_dye } else { high[i] }
+      flags[i] = not is_mix
+    }
   }
-
-  Columns { bone: bones, dye: dyes, without_dye: without_dyes, flags }
 }
 
 // Only a flagged pixel's value can be clamped here, or wrap above, and that value isn't used.
