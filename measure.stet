@@ -74,41 +74,59 @@ fn MapTotals.plus(self, other: MapTotals) -> MapTotals {
   }
 }
 
+// How many blocks ahead to prefetch. The flags come first, since they say if the maps are needed.
+const flags_ahead = 64
+const maps_ahead = 24
+
+inline fn Maps.prefetch_amounts(self, start: Size) {
+  @bone.values.prefetch(start)
+  @dye.values.prefetch(start)
+  @without_dye.values.prefetch(start)
+}
+
 fn Maps.totals(self, blocks: [Block]) -> MapTotals {
+  for block in blocks.first_items(flags_ahead) { @flags.prefetch(block.start) }
+  for block in blocks.first_items(maps_ahead) { @prefetch_amounts(block.start) }
+
   var all = MapTotals {}
   for start in 0..blocks.size by batch_size { all = all.plus(@first_batch_totals(blocks[start..])) }
   all
 }
 
+// The blocks after the first batch are only prefetched.
 simd fn Maps.first_batch_totals(self, blocks: [Block]) -> MapTotals {
   simd512.enable()
 
-  (bones, dyes, without_dyes, flags) =
-    (@bone.values[..], @dye.values[..], @without_dye.values[..], @flags[..])
   var pixels = 0, mixes = 0, bone = Lanes {}, dye = Lanes {}, without_dye = Lanes {}
   for i in 0..min(blocks.size, batch_size) {
     invariant bone.fits(i) and dye.fits(i) and without_dye.fits(i)
-    invariant 0 <= pixels <= 32 * i and 0 <= mixes <= 32 * i
+    invariant 0 <= pixels <= block_size * i and 0 <= mixes <= block_size * i
 
-    if i + 64 < blocks.size { flags.prefetch(blocks[i + 64].start) }
-    if i + 24 < blocks.size {
-      ahead = blocks[i + 24].start
-      if bits_at(flags, ahead) != every_bit {
-        bones.prefetch(ahead)
-        dyes.prefetch(ahead)
-        without_dyes.prefetch(ahead)
-      }
+    if blocks.get(i + flags_ahead) is some(later) { @flags.prefetch(later.start) }
+    if blocks.get(i + maps_ahead) is some(next) and bits_at(@flags, next.start) != every_bit {
+      @prefetch_amounts(next.start)
     }
 
     block = blocks[i]
     pixels += block.bits.count_ones()
-    bits = block.bits & ~bits_at(flags, block.start)
+    bits = block.bits & ~bits_at(@flags, block.start)
     if bits == 0 { continue }
 
     mixes += bits.count_ones()
-    bone.add(row_at(bones, block.start), bits)
-    dye.add(row_at(dyes, block.start), bits)
-    without_dye.add(row_at(without_dyes, block.start), bits)
+    bone_row = row_at(@bone.values, block.start)
+    dye_row = row_at(@dye.values, block.start)
+    without_dye_row = row_at(@without_dye.values, block.start)
+
+    // Leaving pixels out is slow without AVX-512, so whole blocks get code of their own.
+    if bits == every_bit {
+      bone.add(bone_row, every_bit)
+      dye.add(dye_row, every_bit)
+      without_dye.add(without_dye_row, every_bit)
+    } else {
+      bone.add(bone_row, bits)
+      dye.add(dye_row, bits)
+      without_dye.add(without_dye_row, bits)
+    }
   }
 
   MapTotals {
@@ -122,23 +140,27 @@ simd fn Maps.first_batch_totals(self, blocks: [Block]) -> MapTotals {
 
 fn Slice.totals(self, blocks: [Block]) -> (Int, Totals) {
   var pixels = 0, all = Totals {}
-  for batch in blocks.chunks(batch_size) {
-    (count, part) = @totals_in_lanes(batch)
+  for start in 0..blocks.size by batch_size {
+    (count, batch) = @first_batch_totals(blocks[start..])
     pixels += count
-    all = all.plus(part)
+    all = all.plus(batch)
   }
 
   (pixels, all)
 }
 
-simd fn Slice.totals_in_lanes(self, blocks: [Block]) -> (Int, Totals) {
-  require blocks.size <= batch_size
-
+simd fn Slice.first_batch_totals(self, blocks: [Block]) -> (Int, Totals) {
   simd512.enable()
 
   var pixels = 0, lanes = Lanes {}
-  for i, block in blocks {
-    invariant lanes.fits(i)
+  for i in 0..min(blocks.size, batch_size) {
+    invariant lanes.fits(i), 0 <= pixels <= block_size * i
+
+    if blocks.get(i + maps_ahead) is some(next) { @values.prefetch(next.start) }
+
+    // No block is empty, but without this test the build keeps overflow guards on the lanes.
+    block = blocks[i]
+    if block.bits == 0 { continue }
 
     pixels += block.bits.count_ones()
     lanes.add(row_at(@values, block.start), block.bits)
