@@ -121,7 +121,7 @@ fn solve_in_bands(solver: Solver, low: [i16], high: [i16]) -> Columns {
 fn Columns.blank(size: Size) -> Columns {
   claim result.flags.size == size and every i in 0..size { result.flags[i] }
 
-  if size <= band_size {
+  if size <= 2 * band_size {
     return Columns {
       bone: zeros(size),
       dye: zeros(size),
@@ -155,7 +155,8 @@ simd fn solve_in_lanes(
 
   simd512.enable()
 
-  for start in 0..low.size by 64 {
+  for n in 0..low.size / 64 {
+    start = 64 * n
     for half in 0..2 {
       ahead = start + lookahead + 32 * half
       high.prefetch(ahead + lookahead)
@@ -169,26 +170,36 @@ simd fn solve_in_lanes(
     }
 
     // In air, one scan is enough to flag a pixel.
-    if start + 64 <= low.size and solver.high_span.has_none(high, start) {
+    if solver.high_span.has_none(high, start) {
       without_dyes[start..start + 64].copy_from(high[start..start + 64])
       continue
     }
 
-    for i in start..min(start + 64, low.size) {
-      bone_area = solver.bone.area(low[i], high[i])
-      dye_area = solver.dye.area(low[i], high[i])
-      is_mix = solver.is_mix(low[i], high[i])
-
-      bone = nearest_in_lane(F32(bone_area) * solver.share_per_area)
-      dye = nearest_in_lane(F32(dye_area) * solver.share_per_area)
-      without_dye = solver.tissue_hu +% nearest_in_lane(F32(bone_area) * solver.hu_per_bone_area)
-
-      bones[i] = if is_mix { bone } else { 0 }
-      dyes[i] = if is_mix { dye } else { 0 }
-      without_dyes[i] = if is_mix { without_dye } else { high[i] }
-      flags[i] = not is_mix
+    for i in start..start + 64 {
+      (bones[i], dyes[i], without_dyes[i], flags[i]) = solver.solve(low[i], high[i])
     }
   }
+
+  for i in low.size / 64 * 64..low.size {
+    (bones[i], dyes[i], without_dyes[i], flags[i]) = solver.solve(low[i], high[i])
+  }
+}
+
+// A pixel's bone, dye, value without dye and flag.
+inline fn Solver.solve(self, low: i16, high: i16) -> (i16, i16, i16, Bool) {
+  bone_area = F32(@bone.area(low, high))
+  dye_area = F32(@dye.area(low, high))
+  bone = nearest_in_lane(bone_area * @share_per_area)
+  dye = nearest_in_lane(dye_area * @share_per_area)
+  without_dye = @tissue_hu +% nearest_in_lane(bone_area * @hu_per_bone_area)
+
+  is_mix = @is_mix(low, high)
+  (
+    if is_mix { bone } else { 0 },
+    if is_mix { dye } else { 0 },
+    if is_mix { without_dye } else { high },
+    not is_mix,
+  )
 }
 
 // Only a flagged pixel's value can be clamped here, or wrap above, and that value isn't used.
