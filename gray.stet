@@ -68,6 +68,8 @@ type Ramp { black: i16, white: i16, upper: u16, lower: u16 }
   where black < white, (Int(white) - black) * (Int(upper) * 65_536 + lower) <= 255 << 24
 
 fn Ramp.new(window: Window) -> Ramp {
+  claim every value: i16 { result.gray(value) == window.gray(value) }
+
   gray_per_step = (u32(255) << 24) / u32(i32(window.white) - window.black)
   Ramp {
     black: window.black,
@@ -89,11 +91,16 @@ pub data GrayImage { width: Size, height: Size, pixels: List<u8> }
 // Draws a scan or a map.
 pub fn Slice.gray_view(self, window: Window) -> GrayImage {
   claim result.width == @width and result.height == @height and result.pixels.size == @values.size
-  tested claim every i, value in @values { result.pixels[i] == window.gray(value) }
+  claim every i, value in @values { result.pixels[i] == window.gray(value) }
 
   ramp = Ramp(window)
   var pixels = List.filled(@values.size, u8(0))
   parallel.each_index(@band_count(), n => {
+    invariant pixels.size == @values.size
+    invariant every i in 0..@values.size {
+      pixels[i] == if i < n * band_size { ramp.gray(@values[i]) } else { 0 }
+    }
+
     draw_over_black(edit pixels.chunk_up_to(n, band_size), @values.chunk_up_to(n, band_size), ramp)
   })
 
@@ -103,10 +110,17 @@ pub fn Slice.gray_view(self, window: Window) -> GrayImage {
 // Another core may have cleared the pixels, so it's much quicker to skip one than to write it.
 simd fn draw_over_black(edit pixels: [u8], values: [i16], ramp: Ramp) {
   require pixels.size == values.size
+  proved require every i in 0..pixels.size { pixels[i] == 0 }
+
+  claim every i in 0..values.size { pixels[i] == ramp.gray(values[i]) }
 
   simd512.enable()
 
   for n in 0..values.size / 64 {
+    invariant every i in 0..values.size {
+      pixels[i] == if i < 64 * n { ramp.gray(values[i]) } else { 0 }
+    }
+
     at = 64 * n
     values.prefetch(at + lookahead)
     values.prefetch(at + lookahead + 32)

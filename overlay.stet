@@ -12,13 +12,16 @@ pub fn Maps.dye_overlay(self, window: Window, dye_window: Window) -> ColorImage 
   claim result.pixels.size == 4 * @flags.size
 
   // A flagged pixel is more blue than red, so it can't be taken for dye.
-  tested claim every i, is_flagged in @flags {
+  claim every i, is_flagged in @flags {
     if is_flagged { result.pixels[4 * i + 2] > result.pixels[4 * i] }
   }
 
   (ramp, dye_ramp) = (Ramp(window), Ramp(dye_window))
   var pixels = air_pixels(@flags.size)
   parallel.each_index(@dye.band_count(), n => {
+    invariant flags_are_bluish(@flags, pixels)
+    invariant every i in n * band_size..@flags.size { is_bluish(pixels, i) }
+
     draw_over_air(
       edit pixels.chunk_up_to(n, 4 * band_size),
       @without_dye.values.chunk_up_to(n, band_size),
@@ -32,14 +35,27 @@ pub fn Maps.dye_overlay(self, window: Window, dye_window: Window) -> ColorImage 
   ColorImage { width: @dye.width, height: @dye.height, pixels }
 }
 
+spec fn is_bluish(pixels: [u8], i: Int) -> Bool { pixels[4 * i + 2] > pixels[4 * i] }
+
+spec fn flags_are_bluish(flags: [Bool], pixels: [u8]) -> Bool {
+  pixels.size == 4 * flags.size and every i in 0..flags.size {
+    if flags[i] { is_bluish(pixels, i) }
+  }
+}
+
 // One thread has to fill the image before the others can draw on it, so it uses the commonest
 // color, which is that of a flagged pixel over black.
 simd fn air_pixels(count: Size) -> List<u8> {
+  claim result.size == 4 * count and every i in 0..count { is_bluish(result, i) }
+
   simd512.enable()
 
   air = rgba(_ => overlay_color(0, 0, true))
   var pixels = with_room<u8>(4 * count)
   for n in 0..count / block_size {
+    invariant pixels.size == 4 * block_size * n
+    invariant every i in 0..block_size * n { is_bluish(pixels, i) }
+
     pixels.prefetch(4 * (n * block_size + lookahead))
     pixels.prefetch(4 * (n * block_size + lookahead) + 64)
     pixels.extend(air)
@@ -58,10 +74,15 @@ simd fn draw_over_air(
   dye_ramp: Ramp,
 ) {
   require values.size == flags.size, dyes.size == flags.size, pixels.size == 4 * flags.size
+  proved require every i in 0..flags.size { is_bluish(pixels, i) }
+
+  claim flags_are_bluish(flags, pixels)
 
   simd512.enable()
 
   for n in 0..flags.size / block_size {
+    invariant flags_are_bluish(flags, pixels)
+
     at = n * block_size
     ahead = at + lookahead
     values.prefetch(ahead)
@@ -87,6 +108,8 @@ simd fn draw_over_air(
   }
 
   for i in flags.size / block_size * block_size..flags.size {
+    invariant flags_are_bluish(flags, pixels)
+
     color = overlay_color(ramp.gray(values[i]), dye_ramp.gray(dyes[i]), flags[i])
     pixels[4 * i] = u8(color.red)
     pixels[4 * i + 1] = u8(color.green)
@@ -102,6 +125,10 @@ inline fn Ramp.is_all_black(self, values: [i16], at: Size) -> Bool {
 
 // Pairing the bytes in 16-bit lanes first leaves just two shuffles to put them in order.
 inline fn rgba(color_at: fn(masks.Lane32) -> Color) -> [u8; 4 * block_size] {
+  claim every k in 0..block_size {
+    result[4 * k] == color_at(k).red and result[4 * k + 2] == color_at(k).blue
+  }
+
   var red_green = [u16(0); block_size], blue_alpha = [u16(0); block_size]
   for k in 0..block_size {
     color = color_at(k)

@@ -48,6 +48,10 @@ inline fn Span.has(self, value: i16) -> Bool { (value >= @least) & (value <= @mo
 inline fn Span.has_none(self, values: [i16], start: Size) -> Bool {
   require start + 64 <= values.size
 
+  claim if result {
+    every i in start..start + 64 { not @has(values[i]) }
+  }
+
   masks.bitmask_x64(k => @has(values[start + k])) == 0
 }
 
@@ -95,7 +99,7 @@ fn solve_in_bands(solver: Solver, low: [i16], high: [i16]) -> Columns {
   require high.size == low.size
 
   claim result.flags.size == low.size
-  tested claim every i in 0..low.size { result.flags[i] == not solver.is_mix(low[i], high[i]) }
+  claim every i in 0..low.size { result.flags[i] == not solver.is_mix(low[i], high[i]) }
 
   var columns = Columns.blank(low.size)
   edit bone = columns.bone[..]
@@ -103,6 +107,10 @@ fn solve_in_bands(solver: Solver, low: [i16], high: [i16]) -> Columns {
   edit without_dye = columns.without_dye[..]
   edit flags = columns.flags[..]
   parallel.each_index(low.size.ceil_div(band_size), n => {
+    invariant every i in 0..low.size {
+      flags[i] == (i >= n * band_size or not solver.is_mix(low[i], high[i]))
+    }
+
     solve_in_lanes(
       solver,
       low.chunk_up_to(n, band_size),
@@ -152,10 +160,17 @@ simd fn solve_in_lanes(
 ) {
   require high.size == low.size, bones.size == low.size, dyes.size == low.size
   require without_dyes.size == low.size, flags.size == low.size
+  proved require every i in 0..flags.size { flags[i] }
+
+  claim every i in 0..low.size { flags[i] == not solver.is_mix(low[i], high[i]) }
 
   simd512.enable()
 
   for n in 0..low.size / 64 {
+    invariant every i in 0..low.size {
+      flags[i] == (i >= 64 * n or not solver.is_mix(low[i], high[i]))
+    }
+
     start = 64 * n
     for half in 0..2 {
       ahead = start + lookahead + 32 * half
