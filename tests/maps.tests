@@ -39,3 +39,12 @@ test "SIMD and plain agree on extreme readings" (seed: u32) {
   expect_versions_agree(any_calibration(edit rng), pixels)
   expect_versions_agree(Calibration(widest, 3999), pixels)
 }
+
+test "SIMD and plain agree on several bands, with one mix anywhere in the air" {
+  set_time_limit(120s)
+  pixels = List.filled_by(40_001, i => {
+    if i % 129 == 0 { reading(350, 212) } else { reading(-1000, -1000 + i % 7) }
+  })
+
+  expect_versions_agree(Calibration(typical, 20), pixels)
+}
