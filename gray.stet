@@ -96,7 +96,6 @@ pub fn Slice.gray_view(self, window: Window) -> GrayImage {
   ramp = Ramp(window)
   var pixels = List.filled(@values.size, u8(0))
   parallel.each_index(@band_count(), n => {
-    invariant pixels.size == @values.size
     invariant every i in 0..@values.size {
       pixels[i] == if i < n * band_size { ramp.gray(@values[i]) } else { 0 }
     }

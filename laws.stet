@@ -96,6 +96,8 @@ proof fn area_follows_share(
   low_error = total * reading.low - (parts.0 * a.low + parts.1 * b.low + parts.2 * c.low)
   high_error = total * reading.high - (parts.0 * a.high + parts.1 * b.high + parts.2 * c.high)
   (across, up) = (Int(b.low) - a.low, Int(b.high) - a.high)
+
+  // Why the claim holds: the area is off from c's share only by the two scans' errors.
   prove total * area(a, b, reading)
     == parts.2 * area(a, b, c) + across * high_error - up * low_error
 

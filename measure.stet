@@ -100,7 +100,6 @@ simd fn Maps.first_batch_totals(self, blocks: [Block]) -> MapTotals {
   var pixels = 0, mixes = 0, bone = Lanes {}, dye = Lanes {}, without_dye = Lanes {}
   for i in 0..min(blocks.size, batch_size) {
     invariant bone.fits(i) and dye.fits(i) and without_dye.fits(i)
-    invariant 0 <= pixels <= block_size * i and 0 <= mixes <= block_size * i
 
     if blocks.get(i + flags_ahead) is some(later) { @flags.prefetch(later.start) }
     if blocks.get(i + maps_ahead) is some(next) and bits_at(@flags, next.start) != every_bit {

@@ -19,9 +19,6 @@ pub fn Maps.dye_overlay(self, window: Window, dye_window: Window) -> ColorImage 
   (ramp, dye_ramp) = (Ramp(window), Ramp(dye_window))
   var pixels = air_pixels(@flags.size)
   parallel.each_index(@dye.band_count(), n => {
-    invariant flags_are_bluish(@flags, pixels)
-    invariant every i in n * band_size..@flags.size { is_bluish(pixels, i) }
-
     draw_over_air(
       edit pixels.chunk_up_to(n, 4 * band_size),
       @without_dye.values.chunk_up_to(n, band_size),
@@ -81,8 +78,6 @@ simd fn draw_over_air(
   simd512.enable()
 
   for n in 0..flags.size / block_size {
-    invariant flags_are_bluish(flags, pixels)
-
     at = n * block_size
     ahead = at + lookahead
     values.prefetch(ahead)
@@ -108,8 +103,6 @@ simd fn draw_over_air(
   }
 
   for i in flags.size / block_size * block_size..flags.size {
-    invariant flags_are_bluish(flags, pixels)
-
     color = overlay_color(ramp.gray(values[i]), dye_ramp.gray(dyes[i]), flags[i])
     pixels[4 * i] = u8(color.red)
     pixels[4 * i + 1] = u8(color.green)

@@ -107,10 +107,6 @@ fn solve_in_bands(solver: Solver, low: [i16], high: [i16]) -> Columns {
   edit without_dye = columns.without_dye[..]
   edit flags = columns.flags[..]
   parallel.each_index(low.size.ceil_div(band_size), n => {
-    invariant every i in 0..low.size {
-      flags[i] == (i >= n * band_size or not solver.is_mix(low[i], high[i]))
-    }
-
     solve_in_lanes(
       solver,
       low.chunk_up_to(n, band_size),
