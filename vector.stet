@@ -125,24 +125,26 @@ fn solve_in_bands(solver: Solver, low: [i16], high: [i16]) -> Columns {
 fn Columns.blank(size: Size) -> Columns {
   claim result.flags.size == size and every i in 0..size { result.flags[i] }
 
+  // This thread allocates them all, or each of the others would keep a pool of freed lists.
+  var bone = with_room<i16>(size), dye = with_room<i16>(size)
+  var without_dye = with_room<i16>(size), flags = with_room<Bool>(size)
   if size <= 2 * band_size {
-    return Columns {
-      bone: zeros(size),
-      dye: zeros(size),
-      without_dye: zeros(size),
-      flags: List.filled(size, true),
-    }
+    bone.grow_by(size, 0)
+    dye.grow_by(size, 0)
+    without_dye.grow_by(size, 0)
+    flags.grow_by(size, true)
+  } else {
+    _ = parallel.both_complete(
+      () => parallel.both_complete(() => bone.grow_by(size, 0), () => dye.grow_by(size, 0)),
+      () => parallel.both_complete(
+        () => without_dye.grow_by(size, 0),
+        () => flags.grow_by(size, true),
+      ),
+    )
   }
-
-  ((bone, dye), (without_dye, flags)) = parallel.both_complete(
-    () => parallel.both_complete(() => zeros(size), () => zeros(size)),
-    () => parallel.both_complete(() => zeros(size), () => List.filled(size, true)),
-  )
 
   Columns { bone, dye, without_dye, flags }
 }
-
-fn zeros(size: Size) -> List<i16> { List.filled(size, 0) }
 
 // The columns start out blank, which in air is right for all but `without_dyes`.
 simd fn solve_in_lanes(
