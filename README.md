@@ -66,12 +66,22 @@ each rod measures, and saves six pictures in tmp/views. Compare low.png, where t
 look the same, with overlay.png.
 
 ## Speed
-bench/main.stet times a 512 x 512 slice. These are its best times on one core of a Xeon.
+Separating, drawing and measuring share a large slice among the machine's cores, and give the same
+answers on any number of them. Set `STET_CORES` to use fewer.
 
-| | `separate_plain` | `separate` | `gray_view` | `dye_overlay` | `measure`, largest circle |
-|-|-|-|-|-|-|
-| AVX-512 | 3.3 ms | 0.18 ms | 0.03 ms | 0.22 ms | 0.36 ms |
-| AVX2 | 3.3 ms | 0.32 ms | 0.06 ms | 0.29 ms | 0.36 ms |
+bench/study.stet times a viewer's session with 300 pairs of 512 x 512 slices. It separates them all
+5 times, and draws and measures them all at 20 contrasts. These are its typical times for a slice, on
+a Xeon. Most of that time is spent waiting for memory.
+
+| | `separate` | `gray_view` | `dye_overlay` | Ten circles | Whole slice | Mask | The session |
+|-|-|-|-|-|-|-|-|
+| Four cores, AVX-512 | 0.22 ms | 36 us | 100 us | 33 us | 30 us | 15 us | 1.6 s |
+| Four cores, AVX2 | 0.23 ms | 40 us | 115 us | 60 us | 50 us | 24 us | 2.1 s |
+| One core, AVX-512 | 0.52 ms | 60 us | 125 us | 24 us | 62 us | 28 us | 2.6 s |
+
+The session peaks at 838 MiB, of which 300 are its scans and 525 are their maps, at 7 bytes a pixel.
+bench/main.stet also times `separate_plain`, which takes over 3 ms, and bench/shapes.stet times tiny,
+thin and huge slices.
 
 ## What's proved
 These cover every call that returns.
@@ -92,6 +102,8 @@ maps. The compiler enforces that.
 - That the SIMD and plain versions give the same shares and dye-free values. test/vectors.sh runs
   the built code on every pair of readings from -1024 to 3071 HU, for two calibrations.
 - That bone without noise shows no dye, and reads the same with the dye removed.
-- Regions, measurements and the overlay's other colors.
+- Regions, measurements and the overlay's other colors. They must be exactly those of the plain
+  versions in tests/plain.stet, on made-up scans of many shapes. test/vectors.sh repeats that with
+  the built code, on real threads.
 
 Some indexes and sums are checked at run time, and not proved to be in range.
