@@ -2,8 +2,6 @@
 
 part of twoenergy
 
-import hint
-
 const block_size = 32
 const every_bit: u32 = 0xffff_ffff
 
@@ -26,7 +24,6 @@ inline fn row_at(values: [i16], start: Size) -> [i16; block_size] {
   if start <= values.size - block_size {
     for k in 0..block_size { row[k] = values[start + k] }
   } else {
-    hint.cold_path()
     var padded = [i16(0); block_size]
     for i in start..values.size { padded[i - start] = values[i] }
     row = padded
@@ -38,7 +35,6 @@ inline fn row_at(values: [i16], start: Size) -> [i16; block_size] {
 inline fn bits_at(bools: [Bool], start: Size) -> u32 {
   if start <= bools.size - block_size { return masks.bitmask_x32(k => bools[start + k]) }
 
-  hint.cold_path()
   var bits: u32 = 0
   for i in start..bools.size { bits |= u32(Int(bools[i])) << (i - start) }
   bits
