@@ -14,6 +14,7 @@
 3. A higher value never appears darker in the gray view.
 4. The SIMD and plain versions flag exactly the same pixels.
 5. A real mix of the references is never flagged, as long as its noise is within the allowance.
+   A pixel that no such mix explains is always flagged.
 6. Apart from noise, bone shows no dye, and removing the dye leaves bone as it was.
 7. A flagged pixel is never shown as dye, and never counts toward a measured amount.
 

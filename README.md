@@ -88,7 +88,8 @@ These cover every call that returns.
 - References are accepted exactly when they're in range and not too alike. With accepted ones, no
   reading is within the noise of both a pure material and a mix of the other two.
 - The SIMD and plain versions flag exactly the same pixels, and refuse only slices of different shapes.
-- A real mix is never flagged while its noise is within the allowance.
+- A real mix is never flagged while its noise is within the allowance, and a pixel that no mix
+  explains is always flagged.
 - A higher value is never darker in the gray view. A window's ends are black and white, and each
   gray between them is within 0.51 of a shade of a straight line.
 - A flagged pixel is more blue than red in the overlay, so it never has the dye's color.
@@ -97,8 +98,8 @@ Contrast can't change a measurement, because `measure` takes no window, and draw
 maps. The compiler enforces that.
 
 ## What's only tested
-- That every pixel which no mix explains is flagged, and that shares and dye-free values are within
-  0.51 of a unit of the exact ones. Both are compared with an independent model.
+- That shares and dye-free values are within 0.51 of a unit of the exact ones. They're compared with
+  an independent model.
 - That the SIMD and plain versions give the same shares and dye-free values. test/vectors.sh runs
   the built code on every pair of readings from -1024 to 3071 HU, for two calibrations.
 - That bone without noise shows no dye, and reads the same with the dye removed.

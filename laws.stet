@@ -47,6 +47,21 @@ pub proof fn real_mix_is_never_flagged(
   blend_is_near_side(reading, noise, dye, tissue, bone, (parts.2, parts.0, parts.1))
 }
 
+// Whether some mix of tissue, bone and dye is within the noise allowance of a reading.
+spec fn Calibration.explains(self, reading: Reading) -> Bool {
+  any parts: (Int, Int, Int) {
+    reads_as(reading, @noise, @references.tissue, @references.bone, @references.dye, parts)
+  }
+}
+
+pub proof fn unexplained_pixel_is_always_flagged(calibration: Calibration, reading: Reading) {
+  require not calibration.explains(reading)
+
+  claim not calibration.is_near_a_mix(reading)
+
+  if calibration.is_near_a_mix(reading) { near_reading_has_a_mix(calibration, reading) }
+}
+
 proof fn blend_is_near_span(
   value: i16,
   noise: i16,
