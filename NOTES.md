@@ -27,6 +27,8 @@
   with the dye removed.
 - A window's white is above its black, and both are 16-bit numbers. An odd width has its extra unit
   above the level.
+- Orange follows the dye window alone. If that window's black is below 0, a pixel with no dye is
+  tinted too.
 - A region that reaches past the edge measures the pixels that are on the slice, and one with no
   such pixel is refused. A region that's all flagged has counts and no amounts.
 - A standard deviation divides by the number of pixels, and not by one less.

@@ -92,7 +92,9 @@ These cover every call that returns.
   explains is always flagged.
 - A higher value is never darker in the gray view. A window's ends are black and white, and each
   gray between them is within 0.51 of a shade of a straight line.
-- A flagged pixel is more blue than red in the overlay, so it never has the dye's color.
+- Each pixel of the overlay has the nearest color to its exact blend. A flagged pixel is more blue
+  than red, so it never has the dye's color. Any other is more red than blue by just the shade that
+  `dye_window` gives its dye, and is the gray view's if its dye is at or below that window's black.
 
 Contrast can't change a measurement, because `measure` takes no window, and drawing only reads the
 maps. The compiler enforces that.
@@ -103,7 +105,7 @@ maps. The compiler enforces that.
 - That the SIMD and plain versions give the same shares and dye-free values. test/vectors.sh runs
   the built code on every pair of readings from -1024 to 3071 HU, for two calibrations.
 - That bone without noise shows no dye, and reads the same with the dye removed.
-- Regions, measurements and the overlay's other colors. They must be exactly those of the plain
+- Regions and measurements. They must be exactly those of the plain
   versions in tests/plain.stet, on made-up scans of many shapes. test/vectors.sh repeats that with
   the built code, on real threads.
 

@@ -9,16 +9,50 @@ pub data ColorImage { width: Size, height: Size, pixels: List<u8> }
 // and `dye_window` the shares of dye over which the orange goes from clear to solid. Flagged pixels
 // are tinted blue.
 pub fn Maps.dye_overlay(self, window: Window, dye_window: Window) -> ColorImage {
+  claim result.width == @dye.width and result.height == @dye.height
   claim result.pixels.size == 4 * @flags.size
+  claim every i, is_flagged in @flags {
+    gray = window.gray(@without_dye.values[i])
+    if is_flagged {
+      is_tinted(result.pixels, i, gray, (30, 70, 200), 80)
+    } else {
+      is_tinted(result.pixels, i, gray, (255, 130, 0), dye_window.gray(@dye.values[i]))
+    }
+  }
 
   // A flagged pixel is more blue than red, so it can't be taken for dye.
   claim every i, is_flagged in @flags {
     if is_flagged { result.pixels[4 * i + 2] > result.pixels[4 * i] }
   }
 
+  // Any other is more red than blue by just its dye's shade, so no dye is hidden or made up.
+  claim every i, is_flagged in @flags {
+    is_flagged or result.pixels[4 * i] - result.pixels[4 * i + 2] == dye_window.gray(@dye.values[i])
+  }
+
+  // Where there's no dye to show, it's the gray view.
+  claim every i, is_flagged in @flags {
+    if not is_flagged and @dye.values[i] <= dye_window.black {
+      every channel in 0..3 {
+        result.pixels[4 * i + channel] == window.gray(@without_dye.values[i])
+      }
+    }
+  }
+
   (ramp, dye_ramp) = (Ramp(window), Ramp(dye_window))
   var pixels = air_pixels(@flags.size)
   parallel.each_index(@dye.band_count(), n => {
+    invariant pixels.size == 4 * @flags.size
+    invariant every i in 0..min(n * band_size, @flags.size) {
+      has_color(
+        pixels,
+        i,
+        overlay_color(ramp.gray(@without_dye.values[i]), dye_ramp.gray(@dye.values[i]), @flags[i]),
+      )
+    }
+
+    invariant every i in n * band_size..@flags.size { has_color(pixels, i, air_color) }
+
     draw_over_air(
       edit pixels.chunk_up_to(n, 4 * band_size),
       @without_dye.values.chunk_up_to(n, band_size),
@@ -32,26 +66,41 @@ pub fn Maps.dye_overlay(self, window: Window, dye_window: Window) -> ColorImage 
   ColorImage { width: @dye.width, height: @dye.height, pixels }
 }
 
-spec fn is_bluish(pixels: [u8], i: Int) -> Bool { pixels[4 * i + 2] > pixels[4 * i] }
+// Whether pixel i is solid, and the nearest color to `tint` over `gray` at an opacity out of 255.
+spec fn is_tinted(pixels: [u8], i: Int, gray: Int, tint: (Int, Int, Int), opacity: Int) -> Bool {
+  is_nearest_shade(pixels[4 * i], gray * (255 - opacity) + tint.0 * opacity)
+    and is_nearest_shade(pixels[4 * i + 1], gray * (255 - opacity) + tint.1 * opacity)
+    and is_nearest_shade(pixels[4 * i + 2], gray * (255 - opacity) + tint.2 * opacity)
+    and pixels[4 * i + 3] == 255
+}
 
-spec fn flags_are_bluish(flags: [Bool], pixels: [u8]) -> Bool {
-  pixels.size == 4 * flags.size and every i in 0..flags.size {
-    if flags[i] { is_bluish(pixels, i) }
-  }
+spec fn is_nearest_shade(shade: Int, in_255ths: Int) -> Bool {
+  -127 <= 255 * shade - in_255ths <= 127
+}
+
+spec fn has_color(pixels: [u8], i: Int, color: Color) -> Bool {
+  pixels[4 * i] == color.red
+    and pixels[4 * i + 1] == color.green
+    and pixels[4 * i + 2] == color.blue
+    and pixels[4 * i + 3] == 255
+}
+
+spec fn is_all_air(pixels: [u8]) -> Bool {
+  every i in 0..pixels.size / 4 { has_color(pixels, i, air_color) }
 }
 
 // One thread has to fill the image before the others can draw on it, so it uses the commonest
 // color, which is that of a flagged pixel over black.
 simd fn air_pixels(count: Size) -> List<u8> {
-  claim result.size == 4 * count and every i in 0..count { is_bluish(result, i) }
+  claim result.size == 4 * count and is_all_air(result)
 
   simd512.enable()
 
-  air = rgba(_ => overlay_color(0, 0, true))
+  air = rgba(_ => air_color)
   var pixels = with_room<u8>(4 * count)
   for n in 0..count / block_size {
     invariant pixels.size == 4 * block_size * n
-    invariant every i in 0..block_size * n { is_bluish(pixels, i) }
+    invariant is_all_air(pixels)
 
     pixels.prefetch(4 * (n * block_size + lookahead))
     pixels.prefetch(4 * (n * block_size + lookahead) + 64)
@@ -71,13 +120,27 @@ simd fn draw_over_air(
   dye_ramp: Ramp,
 ) {
   require values.size == flags.size, dyes.size == flags.size, pixels.size == 4 * flags.size
-  proved require every i in 0..flags.size { is_bluish(pixels, i) }
 
-  claim flags_are_bluish(flags, pixels)
+  spec was_air = is_all_air(old pixels)
+  claim if was_air {
+    every i in 0..flags.size {
+      has_color(pixels, i, overlay_color(ramp.gray(values[i]), dye_ramp.gray(dyes[i]), flags[i]))
+    }
+  }
 
   simd512.enable()
 
   for n in 0..flags.size / block_size {
+    invariant if was_air {
+      every i in 0..n * block_size {
+        has_color(pixels, i, overlay_color(ramp.gray(values[i]), dye_ramp.gray(dyes[i]), flags[i]))
+      }
+    }
+
+    invariant if was_air {
+      every i in n * block_size..flags.size { has_color(pixels, i, air_color) }
+    }
+
     at = n * block_size
     ahead = at + lookahead
     values.prefetch(ahead)
@@ -103,6 +166,16 @@ simd fn draw_over_air(
   }
 
   for i in flags.size / block_size * block_size..flags.size {
+    invariant if was_air {
+      every j in 0..i {
+        has_color(pixels, j, overlay_color(ramp.gray(values[j]), dye_ramp.gray(dyes[j]), flags[j]))
+      }
+    }
+
+    invariant if was_air {
+      every j in i..flags.size { pixels[4 * j + 3] == 255 }
+    }
+
     color = overlay_color(ramp.gray(values[i]), dye_ramp.gray(dyes[i]), flags[i])
     pixels[4 * i] = u8(color.red)
     pixels[4 * i + 1] = u8(color.green)
@@ -113,14 +186,16 @@ simd fn draw_over_air(
 inline fn Ramp.is_all_black(self, values: [i16], at: Size) -> Bool {
   require at + block_size <= values.size
 
+  claim if result {
+    every i in at..at + block_size { @gray(values[i]) == 0 }
+  }
+
   masks.bitmask_x32(k => values[at + k] > @black) == 0
 }
 
 // Pairing the bytes in 16-bit lanes first leaves just two shuffles to put them in order.
 inline fn rgba(color_at: fn(masks.Lane32) -> Color) -> [u8; 4 * block_size] {
-  claim every k in 0..block_size {
-    result[4 * k] == color_at(k).red and result[4 * k + 2] == color_at(k).blue
-  }
+  claim every k in 0..block_size { has_color(result, k, color_at(k)) }
 
   var red_green = [u16(0); block_size], blue_alpha = [u16(0); block_size]
   for k in 0..block_size {
@@ -147,6 +222,7 @@ inline fn Color.gray(shade: Shade) -> Color { Color { red: shade, green: shade, 
 const dye_color = Color { red: 255, green: 130, blue: 0 }
 const flag_color = Color { red: 30, green: 70, blue: 200 }
 const flag_opacity: Shade = 80
+const air_color = overlay_color(0, 0, true)
 
 inline fn overlay_color(gray: Shade, dye_opacity: Shade, is_flagged: Bool) -> Color {
   opacity = if is_flagged { flag_opacity } else { dye_opacity }
