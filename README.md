@@ -90,6 +90,8 @@ These cover every call that returns.
 - The SIMD and plain versions flag exactly the same pixels, and refuse only slices of different shapes.
 - A real mix is never flagged while its noise is within the allowance, and a pixel that no mix
   explains is always flagged.
+- Without noise, `solve` gives bone of any density no dye, and the same reading with the dye removed.
+  It gives any mix its own shares and dye-free value, to within 2 units (0.02%, or 2 HU).
 - A higher value is never darker in the gray view. A window's ends are black and white, and each
   gray between them is within 0.51 of a shade of a straight line.
 - Each pixel of the overlay has the nearest color to its exact blend. A flagged pixel is more blue
@@ -104,7 +106,6 @@ maps. The compiler enforces that.
   an independent model.
 - That the SIMD and plain versions give the same shares and dye-free values. test/vectors.sh runs
   the built code on every pair of readings from -1024 to 3071 HU, for two calibrations.
-- That bone without noise shows no dye, and reads the same with the dye removed.
 - Regions and measurements. They must be exactly those of the plain
   versions in tests/plain.stet, on made-up scans of many shapes. test/vectors.sh repeats that with
   the built code, on real threads.

@@ -180,3 +180,61 @@ proof fn far_corner_is_distinct(
     prove area(a, b, reading).abs() <= noise * distance(a, b)
   }
 }
+
+// Without noise, a mix of so many parts of tissue, bone and dye is solved for those shares, and
+// for what it would read with tissue in place of its dye.
+pub proof fn real_mix_gets_its_shares(
+  calibration: Calibration,
+  parts: (Int, Int, Int),
+  reading: Reading,
+) {
+  spec tissue = calibration.references.tissue
+  spec bone = calibration.references.bone
+  spec dye = calibration.references.dye
+  spec total = parts.0 + parts.1 + parts.2
+
+  require reads_as(reading, 0, tissue, bone, dye, parts)
+
+  claim calibration.solve(reading) is some(mix)
+    and is_close(mix.bone, whole * parts.1, total)
+    and is_close(mix.dye, whole * parts.2, total)
+    and is_close(mix.without_dye, (parts.0 + parts.2) * tissue.high + parts.1 * bone.high, total)
+
+  real_mix_is_never_flagged(calibration, parts, reading)
+  area_follows_share(reading, 0, dye, tissue, bone, (parts.2, parts.0, parts.1))
+  area_follows_share(reading, 0, tissue, bone, dye, parts)
+  whole_area = area(tissue, bone, dye).abs()
+  (_, bone_area, dye_area) = areas(reading, tissue, bone, dye)
+  if calibration.solve(reading) is some(mix) {
+    equal_fractions_are_close(mix.bone, whole, bone_area, whole_area, parts.1, total)
+    equal_fractions_are_close(mix.dye, whole, dye_area, whole_area, parts.2, total)
+    equal_fractions_are_close(
+      mix.without_dye - tissue.high,
+      bone.high - tissue.high,
+      bone_area,
+      whole_area,
+      parts.1,
+      total,
+    )
+  }
+}
+
+// Without noise, bone of any density shows no dye, and removing the dye leaves it as it was.
+pub proof fn bone_shows_no_dye(
+  calibration: Calibration,
+  tissue_parts: Int,
+  bone_parts: Int,
+  reading: Reading,
+) {
+  spec tissue = calibration.references.tissue
+  spec bone = calibration.references.bone
+  spec dye = calibration.references.dye
+  spec parts = (tissue_parts, bone_parts, 0)
+
+  require reads_as(reading, 0, tissue, bone, dye, parts)
+
+  claim calibration.solve(reading) is some(mix) and mix.dye == 0 and mix.without_dye == reading.high
+
+  real_mix_is_never_flagged(calibration, parts, reading)
+  area_follows_share(reading, 0, tissue, bone, dye, parts)
+}

@@ -210,7 +210,7 @@ inline fn Solver.solve(self, low: i16, high: i16) -> (i16, i16, i16, Bool) {
   (
     if is_mix { bone } else { 0 },
     if is_mix { dye } else { 0 },
-    if is_mix { without_dye } else { high },
+    if is_mix & (@dye.area(low, high) != 0) { without_dye } else { high },
     not is_mix,
   )
 }

@@ -1,0 +1,50 @@
+// Bounds the floats that turn an area into a share.
+
+part of twoenergy
+
+// Noise moves a share by less than a half, so each is between -50% and 200%.
+proof fn areas_are_bounded(calibration: Calibration, reading: Reading) {
+  require calibration.is_near_a_mix(reading)
+
+  spec references = calibration.references
+  spec parts = areas(reading, references.tissue, references.bone, references.dye)
+  spec total = area(references.tissue, references.bone, references.dye).abs()
+  claim 1 <= total <= 1 << 29
+  claim -total <= 2 * parts.1 <= 4 * total and -total <= 2 * parts.2 <= 4 * total
+
+  areas_are_exact_parts(reading, references.tissue, references.bone, references.dye)
+}
+
+proof fn product_is_close(part: i32, total: i32, unit: i16) {
+  require total >= 1, -Int(total) <= part <= 2 * Int(total), -16_000 <= unit <= 16_000
+
+  spec product = F32(part) * (F32(unit) / F32(total))
+  claim product.abs() <= 32_001.0
+  claim (F64(product) - F64(part) * F64(unit) / F64(total)).abs() <= 0.1
+
+  prove -1.01 * F64(total) <= F64(part) <= 2.01 * F64(total)
+  prove (F64(part) / F64(total)).abs() <= 2.1
+}
+
+proof fn rounding_is_close(value: F32) {
+  require value.abs() <= 32_001.0
+
+  claim value.round_half_even().to_int() is some(n)
+    and -32_003 <= n <= 32_003
+    and (F64(n) - F64(value)).abs() <= 1.6
+}
+
+proof fn floats_are_close(part: i32, total: i32, unit: i16, share: i16) {
+  require total >= 1, -Int(total) <= part <= 2 * Int(total), -16_000 <= unit <= 16_000
+  require (F64(share) - F64(part) * F64(unit) / F64(total)).abs() <= 1.8
+
+  claim is_close(share, part * unit, total)
+}
+
+proof fn equal_fractions_are_close(value: Int, unit: Int, a: Int, b: Int, c: Int, d: Int) {
+  require b >= 1, d >= 1, a * d == c * b, is_close(value, unit * a, b)
+
+  claim is_close(value, unit * c, d)
+
+  prove (value * d - unit * c) * b == (value * b - unit * a) * d
+}
