@@ -87,7 +87,9 @@ thin and huge slices.
 These cover every call that returns.
 - References are accepted exactly when they're in range and not too alike. With accepted ones, no
   reading is within the noise of both a pure material and a mix of the other two.
-- The SIMD and plain versions flag exactly the same pixels, and refuse only slices of different shapes.
+- The SIMD and plain versions give exactly the same flags and maps, and refuse only slices of
+  different shapes. Each pixel gets `solve`'s answer. A flagged one has 0 in the bone and dye maps,
+  and keeps its high-energy reading.
 - A real mix is never flagged while its noise is within the allowance, and a pixel that no mix
   explains is always flagged.
 - Without noise, `solve` gives bone of any density no dye, and the same reading with the dye removed.
@@ -104,8 +106,6 @@ maps. The compiler enforces that.
 ## What's only tested
 - That shares and dye-free values are within 0.51 of a unit of the exact ones. They're compared with
   an independent model.
-- That the SIMD and plain versions give the same shares and dye-free values. test/vectors.sh runs
-  the built code on every pair of readings from -1024 to 3071 HU, for two calibrations.
 - Regions and measurements. They must be exactly those of the plain
   versions in tests/plain.stet, on made-up scans of many shapes. test/vectors.sh repeats that with
   the built code, on real threads.

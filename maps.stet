@@ -13,9 +13,9 @@ pub type Maps {
 
 // Separates two aligned slices with SIMD.
 pub fn Calibration.separate(self, low: Slice, high: Slice) -> Maps fails SliceError {
-  tested claim same as Calibration.separate_plain
+  claim same as Calibration.separate_plain
   claim succeeds == low.has_shape_of(high)
-  claim if succeeds { @are_right_flags(result.flags, low.values, high.values) }
+  claim if succeeds { @are_right_maps(result, low, high) }
 
   if not low.has_shape_of(high) { fail :different_shapes }
   solve_in_bands(Solver.new(self), low.values, high.values).into_maps(low)
@@ -24,23 +24,42 @@ pub fn Calibration.separate(self, low: Slice, high: Slice) -> Maps fails SliceEr
 // Gives the same answers as `separate`, a pixel at a time.
 pub fn Calibration.separate_plain(self, low: Slice, high: Slice) -> Maps fails SliceError {
   claim succeeds == low.has_shape_of(high)
-  claim if succeeds { @are_right_flags(result.flags, low.values, high.values) }
+  claim if succeeds { @are_right_maps(result, low, high) }
 
   if not low.has_shape_of(high) { fail :different_shapes }
   solve_each(self, low.values, high.values).into_maps(low)
 }
 
 // Both versions claim this, so they flag exactly the same pixels.
-spec fn Calibration.are_right_flags(self, flags: [Bool], low: [i16], high: [i16]) -> Bool {
-  flags.size == low.size and high.size == low.size and every i in 0..low.size {
-    flags[i] == not @is_near_a_mix(Reading { low: low[i], high: high[i] })
+spec fn Calibration.are_right_maps(self, maps: Maps, low: Slice, high: Slice) -> Bool {
+  maps.bone.has_shape_of(low) and high.has_shape_of(low) and every i in 0..low.values.size {
+    (maps.bone.values[i], maps.dye.values[i], maps.without_dye.values[i], maps.flags[i])
+      == @pixel(low.values[i], high.values[i])
+  }
+}
+
+// A pixel's bone, dye, value without dye and flag.
+spec fn Calibration.pixel(self, low: i16, high: i16) -> (i16, i16, i16, Bool) {
+  match @solve(Reading { low, high }) {
+    some(mix) => (mix.bone, mix.dye, mix.without_dye, false)
+    none => (0, 0, high, true)
   }
 }
 
 // The values of the maps, before they're given a shape.
 data Columns { bone: List<i16>, dye: List<i16>, without_dye: List<i16>, flags: List<Bool> }
 
+fn Columns.has_size(self, size: Int) -> Bool {
+  @bone.size == size and @dye.size == size and @without_dye.size == size and @flags.size == size
+}
+
+spec fn Columns.pixel(self, i: Int) -> (i16, i16, i16, Bool) {
+  (@bone[i], @dye[i], @without_dye[i], @flags[i])
+}
+
 fn Columns.into_maps(take self, shape: Slice) -> Maps {
+  require @has_size(shape.values.size)
+
   Columns { bone, dye, without_dye, flags } = take self
   Maps {
     bone: Slice { ..shape, values: bone },
@@ -53,7 +72,8 @@ fn Columns.into_maps(take self, shape: Slice) -> Maps {
 fn solve_each(calibration: Calibration, low: [i16], high: [i16]) -> Columns {
   require high.size == low.size
 
-  claim calibration.are_right_flags(result.flags, low, high)
+  claim result.has_size(low.size)
+  claim every i in 0..low.size { result.pixel(i) == calibration.pixel(low[i], high[i]) }
 
   var out = Columns { bone: [], dye: [], without_dye: [], flags: [] }
   for i in 0..low.size {

@@ -7,12 +7,17 @@ part of twoenergy
 type Weight = i16 where -2 * max_reference <= it <= 2 * max_reference
 type Area = i32 where -8 * max_reference * max_reference <= it <= 8 * max_reference * max_reference
 
+// No references can be told apart at more noise than this.
+const max_noise = max_reference
+
 // `inward_area` for one side of the triangle, multiplied out. `least` is the lowest that noise
 // explains.
 data Side { low_weight: Weight, high_weight: Weight, offset: Area, least: Area }
 
 // The side from a to b, which is opposite `corner`.
 fn Side.new(a: Reading, b: Reading, corner: Reading, noise: i16) -> Side {
+  require a.is_in_range(), b.is_in_range(), 1 <= noise <= max_noise
+
   claim result.least == -Int(noise) * distance(a, b)
   claim every low: i16, high: i16 {
     result.area(low, high) == inward_area(a, b, corner, Reading { low, high })
@@ -39,6 +44,10 @@ inline fn Side.allows(self, low: i16, high: i16) -> Bool { @area(low, high) >= @
 data Span { least: i16, most: i16 }
 
 fn Span.new(a: i16, b: i16, c: i16, noise: i16) -> Span {
+  require -max_reference <= min(a, min(b, c)),
+    max(a, max(b, c)) <= max_reference,
+    1 <= noise <= max_noise
+
   Span { least: min(a, min(b, c)) - noise, most: max(a, max(b, c)) + noise }
 }
 
@@ -67,14 +76,13 @@ data Solver {
 }
 
 fn Solver.new(calibration: Calibration) -> Solver {
-  claim every low: i16, high: i16 {
-    result.is_mix(low, high) == calibration.is_near_a_mix(Reading { low, high })
-  }
+  claim every low: i16, high: i16 { result.solve(low, high) == calibration.pixel(low, high) }
 
   References { tissue, bone, dye } = calibration.references
   noise = calibration.noise
+  proof noise_is_bounded(tissue, bone, dye, noise)
   total = area(tissue, bone, dye).abs()
-  Solver {
+  solver = Solver {
     low_span: Span(tissue.low, bone.low, dye.low, noise),
     high_span: Span(tissue.high, bone.high, dye.high, noise),
     tissue: Side(bone, dye, tissue, noise),
@@ -84,6 +92,12 @@ fn Solver.new(calibration: Calibration) -> Solver {
     hu_per_bone_area: F32(Int(bone.high) - tissue.high) / F32(total),
     tissue_hu: tissue.high,
   }
+
+  prove every low: i16, high: i16 { solver.solve(low, high) == calibration.pixel(low, high) } by {
+    lane_is_plain(calibration, solver, low, high)
+  }
+
+  solver
 }
 
 // Flags come from exact integers, so rounding can't move one.
@@ -98,8 +112,8 @@ inline fn Solver.is_mix(self, low: i16, high: i16) -> Bool {
 fn solve_in_bands(solver: Solver, low: [i16], high: [i16]) -> Columns {
   require high.size == low.size
 
-  claim result.flags.size == low.size
-  claim every i in 0..low.size { result.flags[i] == not solver.is_mix(low[i], high[i]) }
+  claim result.has_size(low.size)
+  claim every i in 0..low.size { result.pixel(i) == solver.solve(low[i], high[i]) }
 
   var columns = Columns.blank(low.size)
   edit bone = columns.bone[..]
@@ -123,7 +137,8 @@ fn solve_in_bands(solver: Solver, low: [i16], high: [i16]) -> Columns {
 
 // Filling the lists takes longer than solving, so each gets a thread unless they're short.
 fn Columns.blank(size: Size) -> Columns {
-  claim result.flags.size == size and every i in 0..size { result.flags[i] }
+  claim result.has_size(size)
+  claim every i in 0..size { result.pixel(i) == (0, 0, 0, true) }
 
   // This thread allocates them all, or each of the others would keep a pool of freed lists.
   var bone = with_room<i16>(size), dye = with_room<i16>(size)
@@ -158,16 +173,20 @@ simd fn solve_in_lanes(
 ) {
   require high.size == low.size, bones.size == low.size, dyes.size == low.size
   require without_dyes.size == low.size, flags.size == low.size
-  proved require every i in 0..flags.size { flags[i] }
+  proved require every i in 0..flags.size { bones[i] == 0 and dyes[i] == 0 and flags[i] }
 
-  claim every i in 0..low.size { flags[i] == not solver.is_mix(low[i], high[i]) }
+  claim every i in 0..low.size {
+    (bones[i], dyes[i], without_dyes[i], flags[i]) == solver.solve(low[i], high[i])
+  }
 
   simd512.enable()
 
   for n in 0..low.size / 64 {
-    invariant every i in 0..low.size {
-      flags[i] == (i >= 64 * n or not solver.is_mix(low[i], high[i]))
+    invariant every i in 0..64 * n {
+      (bones[i], dyes[i], without_dyes[i], flags[i]) == solver.solve(low[i], high[i])
     }
+
+    invariant every i in 64 * n..low.size { bones[i] == 0 and dyes[i] == 0 and flags[i] }
 
     start = 64 * n
     for half in 0..2 {

@@ -48,3 +48,47 @@ proof fn equal_fractions_are_close(value: Int, unit: Int, a: Int, b: Int, c: Int
 
   prove (value * d - unit * c) * b == (value * b - unit * a) * d
 }
+
+// A lane does the same floating-point steps as `solve`, and a mix's values are too small to clamp.
+proof fn lane_is_plain(calibration: Calibration, solver: Solver, low: i16, high: i16) {
+  spec reading = Reading { low, high }
+  spec tissue = calibration.references.tissue
+  spec bone = calibration.references.bone
+  spec dye = calibration.references.dye
+  spec total = area(tissue, bone, dye).abs()
+  spec bone_area = inward_area(dye, tissue, bone, reading)
+  spec dye_area = inward_area(tissue, bone, dye, reading)
+
+  require solver.is_mix(low, high) == calibration.is_near_a_mix(reading)
+  require solver.bone.area(low, high) == bone_area, solver.dye.area(low, high) == dye_area
+  require identical(solver.share_per_area, F32(whole) / F32(total))
+  require identical(solver.hu_per_bone_area, F32(bone.high - tissue.high) / F32(total))
+  require solver.tissue_hu == tissue.high
+
+  claim solver.solve(low, high) == calibration.pixel(low, high)
+
+  if calibration.is_near_a_mix(reading) {
+    areas_are_bounded(calibration, reading)
+    lane_has_share(i32(bone_area), i32(total), whole)
+    lane_has_share(i32(dye_area), i32(total), whole)
+    lane_has_share(i32(bone_area), i32(total), i16(bone.high - tissue.high))
+  }
+}
+
+proof fn lane_has_share(part: i32, total: i32, unit: i16) {
+  require 1 <= total <= 1 << 29, -Int(total) <= part <= 2 * Int(total), -16_000 <= unit <= 16_000
+
+  claim nearest_in_lane(F32(part) * (F32(unit) / F32(total))) == share(part, total, unit)
+
+  product_is_close(part, total, unit)
+}
+
+proof fn noise_is_bounded(a: Reading, b: Reading, c: Reading, noise: i16) {
+  require a.is_in_range(), b.is_in_range(), c.is_in_range()
+  require 2 * Int(noise) * distance(a, b) < area(a, b, c).abs()
+
+  claim noise <= max_noise
+
+  scaled_error(b.low - a.low, c.high - a.high, 2 * max_reference)
+  scaled_error(b.high - a.high, c.low - a.low, 2 * max_reference)
+}
