@@ -18,6 +18,9 @@ const lookahead = 1024
 // Some of a block's pixels. Bit k is set for the pixel at `start + k`.
 data Block { start: Size, bits: u32 }
 
+// Proofs read a list as if it went on past its end with zeros, as a block does.
+spec fn is_set(bools: [Bool], i: Int) -> Bool { 0 <= i < bools.size and bools[i] }
+
 // The block at `start`, with zeros in place of anything past the end.
 inline fn row_at(values: [i16], start: Size) -> [i16; block_size] {
   var row = [i16(0); block_size]
@@ -33,9 +36,18 @@ inline fn row_at(values: [i16], start: Size) -> [i16; block_size] {
 }
 
 inline fn bits_at(bools: [Bool], start: Size) -> u32 {
+  claim every k in 0..block_size { has_bit32(result, k) == is_set(bools, start + k) }
+
   if start <= bools.size - block_size { return masks.bitmask_x32(k => bools[start + k]) }
 
   var bits: u32 = 0
-  for i in start..bools.size { bits |= u32(Int(bools[i])) << (i - start) }
+  for i in start..bools.size {
+    invariant every k in 0..block_size {
+      has_bit32(bits, k) == (start + k < i and is_set(bools, start + k))
+    }
+
+    bits |= u32(Int(bools[i])) << (i - start)
+  }
+
   bits
 }

@@ -21,6 +21,25 @@ RegionError is Shown {
   }
 }
 
+// What a region means. This is the model that measuring is proved against.
+spec fn Region.has_point(self, x: Int, y: Int, width: Int) -> Bool {
+  match self {
+    :rectangle(r) => r.left <= x < r.left + r.width and r.top <= y < r.top + r.height
+    :circle(c) =>
+      c.radius >= 0 and (x - c.x) * (x - c.x) + (y - c.y) * (y - c.y) <= c.radius * c.radius
+    :mask(mask) => is_set(mask, y * width + x)
+  }
+}
+
+spec fn Region.has(self, width: Int, i: Int) -> Bool {
+  width >= 1 and @has_point(i % width, i / width, width)
+}
+
+// Each of its pixels from position `from` up to `to`, once.
+spec fn Region.positions(self, width: Int, from: Int, to: Int) -> List<Int> {
+  range_list(from, to).filter(i => @has(width, i))
+}
+
 // Returns what `add_up` makes of each part of the region. A large region has a part for each band
 // of the slice, and those are done on several threads.
 inline fn Region.map_parts<T: Owned>(self, slice: Slice, add_up: pure fn([Block]) -> T) -> List<T>
@@ -50,20 +69,25 @@ simd fn Region.blocks(self, slice: Slice, from: Size, to: Size) -> List<Block> {
   require from < to <= slice.values.size, from % block_size == 0
   require to % block_size == 0 or to == slice.values.size
 
+  proved require if self is :mask(mask) { mask.size == slice.values.size }
+
+  claim positions_in(result) == @positions(slice.width, from, to)
+
   var blocks = with_room<Block>(band_size / block_size)
-  (top, bottom) = (from / slice.width, to.ceil_div(slice.width))
   match self {
-    :rectangle(rectangle) => rectangle.each_run(slice.width, top, bottom, (start, end) => {
-      add_run(edit blocks, max(start, from), min(end, to))
-    })
-    :circle(circle) => circle.each_run(slice.width, top, bottom, (start, end) => {
-      add_run(edit blocks, max(start, from), min(end, to))
-    })
+    :rectangle(rectangle) => rectangle.add_runs(edit blocks, slice.width, from, to)
+    :circle(circle) => circle.add_runs(edit blocks, slice.width, from, to)
     :mask(mask) => {
       for start in from..to by block_size {
+        invariant positions_in(blocks) == @positions(slice.width, from, min(start, to))
+
         mask.prefetch(start + 2 * lookahead)
         bits = bits_at(mask, start)
+        proof block_is_part_of_mask(mask, slice.width, Block { start, bits }, block_size)
+        proof positions_join(self, slice.width, from, start, min(start + block_size, to))
+        proof empty_block_has_no_positions(Block { start, bits }, block_size)
         if bits != 0 { blocks.push(Block { start, bits }) }
+        prove positions_in(blocks) == @positions(slice.width, from, min(start + block_size, to))
       }
     }
   }
@@ -71,44 +95,109 @@ simd fn Region.blocks(self, slice: Slice, from: Size, to: Size) -> List<Block> {
   blocks
 }
 
-// Visits the shape's runs in the rows from `top` up to `bottom`. A run is some pixels that are next
-// to each other, given as positions in the values of a slice that's `columns` wide.
-inline fn Rectangle.each_run(self, columns: Size, top: Size, bottom: Size, visit: fn(Size, Size)) {
+// Adds the shape's runs from position `from` up to `to`, in a slice that's `columns` wide. A run is
+// some pixels that are next to each other.
+inline fn Rectangle.add_runs(self, edit blocks: List<Block>, columns: Size, from: Size, to: Size) {
+  require columns >= 1, from < to
+
+  spec region = Region.rectangle(self)
+  claim positions_in(blocks) == positions_in(old blocks) + region.positions(columns, from, to)
+
   (left, right) = (max(Int(@left), 0), min(Int(@left) + @width, columns))
-  (first, end) = (max(Int(@top), top), min(Int(@top) + @height, bottom))
-  if left >= right or first >= end { return }
+  (first, end) = (max(Int(@top), from / columns), min(Int(@top) + @height, to.ceil_div(columns)))
+  if left >= right or first >= end {
+    proof full_rows_are_run(region, columns, from, to, 0, 0)
+    return
+  }
 
   if right - left == columns {
-    visit(first * columns, end * columns)
+    proof full_rows_are_run(region, columns, from, to, first, end)
+    add_run(edit blocks, max(first * columns, from), min(end * columns, to))
   } else {
-    for y in first..end { visit(y * columns + left, y * columns + right) }
+    proof other_rows_are_empty(region, columns, from, to, first, end)
+    for y in first..end {
+      invariant positions_in(blocks)
+        == positions_in(old blocks)
+          + region.positions(columns, from, row_start(y, columns, from, to))
+
+      proof row_adds_run(region, columns, from, to, y, left, right)
+      add_run(edit blocks, max(y * columns + left, from), min(y * columns + right, to))
+    }
   }
 }
 
-inline fn Circle.each_run(self, columns: Size, top: Size, bottom: Size, visit: fn(Size, Size)) {
+inline fn Circle.add_runs(self, edit blocks: List<Block>, columns: Size, from: Size, to: Size) {
+  require columns >= 1, from < to
+
+  spec region = Region.circle(self)
+  claim positions_in(blocks) == positions_in(old blocks) + region.positions(columns, from, to)
+
   radius = Int(@radius)
-  for y in max(@y - radius, top)..min(@y + radius + 1, bottom) {
+  (first, end) = (max(@y - radius, from / columns), min(@y + radius + 1, to.ceil_div(columns)))
+  proof circle_is_in_rows(self, columns, from, to, first, end)
+  for y in first..end {
+    invariant positions_in(blocks)
+      == positions_in(old blocks) + region.positions(columns, from, row_start(y, columns, from, to))
+
     reach = (radius * radius - (y - @y) * (y - @y)).isqrt()
     (left, right) = (max(@x - reach, 0), min(@x + reach + 1, columns))
-    if left < right { visit(y * columns + left, y * columns + right) }
+    prove every x in 0..columns { region.has_point(x, y, columns) == (left <= x < right) } by {
+      square_is_within(x - @x, reach, radius * radius - (y - @y) * (y - @y))
+    }
+
+    proof row_adds_run(region, columns, from, to, y, left, right)
+    if left < right {
+      add_run(edit blocks, max(y * columns + left, from), min(y * columns + right, to))
+    }
   }
 }
 
 // Blocks start at multiples of their size, so that reading one touches a single cache line.
 inline fn add_run(edit blocks: List<Block>, start: Size, end: Size) {
+  claim positions_in(blocks) == positions_in(old blocks) + range_list(start, end)
+
   if start >= end { return }
 
   (first, last) = (start / block_size, (end - 1) / block_size)
   head = every_bit <<% (start % block_size)
   tail = every_bit >> (block_size - 1 - (end - 1) % block_size)
+  proof head_and_tail(start % block_size, (end - 1) % block_size)
   if first == last {
     blocks.push(Block { start: first * block_size, bits: head & tail })
+    proof block_is_run(
+      Block { start: first * block_size, bits: head & tail },
+      start,
+      end,
+      block_size,
+    )
   } else {
     blocks.push(Block { start: first * block_size, bits: head })
+    proof block_is_run(
+      Block { start: first * block_size, bits: head },
+      start,
+      (first + 1) * block_size,
+      block_size,
+    )
     for n in first + 1..last {
+      invariant positions_in(blocks) == positions_in(old blocks) + range_list(start, n * block_size)
+
       blocks.push(Block { start: n * block_size, bits: every_bit })
+      proof block_is_run(
+        Block { start: n * block_size, bits: every_bit },
+        n * block_size,
+        (n + 1) * block_size,
+        block_size,
+      )
+      proof range_list_join(start, n * block_size, (n + 1) * block_size)
     }
 
     blocks.push(Block { start: last * block_size, bits: tail })
+    proof block_is_run(
+      Block { start: last * block_size, bits: tail },
+      last * block_size,
+      end,
+      block_size,
+    )
+    proof range_list_join(start, last * block_size, end)
   }
 }
