@@ -19,10 +19,16 @@ const lookahead = 1024
 data Block { start: Size, bits: u32 }
 
 // Proofs read a list as if it went on past its end with zeros, as a block does.
+spec fn value_at(values: [i16], i: Int) -> i16 {
+  if 0 <= i < values.size { values[i] } else { 0 }
+}
+
 spec fn is_set(bools: [Bool], i: Int) -> Bool { 0 <= i < bools.size and bools[i] }
 
 // The block at `start`, with zeros in place of anything past the end.
 inline fn row_at(values: [i16], start: Size) -> [i16; block_size] {
+  claim every k in 0..block_size { result[k] == value_at(values, start + k) }
+
   var row = [i16(0); block_size]
   if start <= values.size - block_size {
     for k in 0..block_size { row[k] = values[start + k] }

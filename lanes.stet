@@ -31,7 +31,17 @@ spec fn Lanes.fits(self, blocks: Int) -> Bool {
   fits(@sums, blocks) and fits(@uppers, blocks) and fits(@lowers, blocks)
 }
 
+spec fn Lanes.are_of(self, values: [i16]) -> Bool {
+  opaque
+  @sums.sum() == values.sum()
+    and 256 * @uppers.sum() + @lowers.sum() == squares_of(values)
+    and least_of(@leasts) == least_of(values)
+    and most_of(@mosts) == most_of(values)
+}
+
 inline fn Lanes.add(edit self, row: [i16; 32], bits: u32) {
+  claim @follows(old self, row, bits)
+
   var kept = [i16(0); 32], upper: [Half; 32] = [0; 32], lower: [Half; 32] = [0; 32]
   for k in 0..32 {
     is_in = (bits >> k) & 1 != 0
@@ -40,6 +50,12 @@ inline fn Lanes.add(edit self, row: [i16; 32], bits: u32) {
     kept[k] = if is_in { row[k] } else { 0 }
     upper[k] = kept[k] >> 8
     lower[k] = kept[k] & 255
+  }
+
+  prove every k in 0..32 {
+    256 * (kept[k] * upper[k]) + kept[k] * lower[k] == square(kept[k])
+  } by {
+    halves_make_square(kept[k])
   }
 
   @sums = plus_products(@sums, kept, [1; 32])
@@ -52,6 +68,10 @@ inline fn plus_products(lanes: [i32; 16], a: [i16; 32], b: [Half; 32]) -> [i32; 
     -most_per_block <= Int(result[k]) - lanes[k] <= most_per_block
   }
 
+  claim every k in 0..16 {
+    result[k] == lanes[k] + a[2 * k] * b[2 * k] + a[2 * k + 1] * b[2 * k + 1]
+  }
+
   var out = [i32(0); 16]
   for k in 0..16 {
     out[k] = lanes[k] + (i32(a[2 * k]) * i32(b[2 * k]) + i32(a[2 * k + 1]) * i32(b[2 * k + 1]))
@@ -61,10 +81,33 @@ inline fn plus_products(lanes: [i32; 16], a: [i16; 32], b: [Half; 32]) -> [i32; 
 }
 
 inline fn Lanes.totals(self) -> Totals {
+  claim result.sum == @sums.sum() and result.squares == 256 * @uppers.sum() + @lowers.sum()
+  claim result.least == least_of(@leasts) and result.most == most_of(@mosts)
+
   var sum = 0, squares = 0, least: i16 = 32_767, most: i16 = -32_768
-  for k in 0..16 { sum += @sums[k] }
-  for k in 0..16 { squares += Int(@uppers[k]) * 256 + @lowers[k] }
-  for k in 0..32 { least = min(least, @leasts[k]) }
-  for k in 0..32 { most = max(most, @mosts[k]) }
+  for k in 0..16 {
+    invariant sum == @sums[..k].sum()
+
+    sum += @sums[k]
+  }
+
+  for k in 0..16 {
+    invariant squares == 256 * @uppers[..k].sum() + @lowers[..k].sum()
+
+    squares += Int(@uppers[k]) * 256 + @lowers[k]
+  }
+
+  for k in 0..32 {
+    invariant least == least_of(@leasts[..k])
+
+    least = min(least, @leasts[k])
+  }
+
+  for k in 0..32 {
+    invariant most == most_of(@mosts[..k])
+
+    most = max(most, @mosts[k])
+  }
+
   Totals { sum, squares, least, most }
 }

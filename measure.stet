@@ -43,8 +43,32 @@ pub fn Slice.measure(self, region: Region) -> Statistics fails RegionError {
   all.statistics(pixels, 1)
 }
 
+spec fn values_at(values: [i16], positions: [Int]) -> List<i16> {
+  positions.map(i => value_at(values, i))
+}
+
+spec fn square(value: Int) -> Int { value * value }
+spec fn squares_of(values: [i16]) -> Int { values.sum(value => square(value)) }
+
+spec fn least_of(values: [i16]) -> i16 {
+  last = values.last() else return 32_767
+  min(least_of(values[..values.size - 1]), last)
+}
+
+spec fn most_of(values: [i16]) -> i16 {
+  last = values.last() else return -32_768
+  max(most_of(values[..values.size - 1]), last)
+}
+
 // These are integers, so they don't depend on the order in which lanes are added up.
 data Totals { sum: i128 = 0, squares: i128 = 0, least: i16 = 32_767, most: i16 = -32_768 }
+
+spec fn Totals.are_of(self, values: [i16]) -> Bool {
+  @sum == values.sum()
+    and @squares == squares_of(values)
+    and @least == least_of(values)
+    and @most == most_of(values)
+}
 
 fn Totals.plus(self, other: Totals) -> Totals {
   Totals {
@@ -149,20 +173,30 @@ fn Slice.totals(self, blocks: [Block]) -> (Int, Totals) {
 }
 
 simd fn Slice.first_batch_totals(self, blocks: [Block]) -> (Int, Totals) {
+  spec batch = positions_in(blocks[..min(blocks.size, batch_size)])
+  claim result.0 == batch.size and result.1.are_of(values_at(@values, batch))
+
   simd512.enable()
 
   var pixels = 0, lanes = Lanes {}
+  proof new_lanes_are_empty()
   for i in 0..min(blocks.size, batch_size) {
     invariant lanes.fits(i), 0 <= pixels <= block_size * i
+    invariant pixels == positions_in(blocks[..i]).size
+    invariant lanes.are_of(values_at(@values, positions_in(blocks[..i])))
 
     if blocks.get(i + maps_ahead) is some(next) { @values.prefetch(next.start) }
 
     // No block is empty, but without this test the build keeps overflow guards on the lanes.
     block = blocks[i]
+    proof next_block(blocks, i)
     if block.bits == 0 { continue }
 
     pixels += block.bits.count_ones()
-    lanes.add(row_at(@values, block.start), block.bits)
+    spec before = lanes
+    row = row_at(@values, block.start)
+    lanes.add(row, block.bits)
+    proof lanes_gain_block(lanes, before, row, @values, positions_in(blocks[..i]), block)
   }
 
   (pixels, lanes.totals())

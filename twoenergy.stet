@@ -8,4 +8,4 @@ import parallel
 import cpu/simd512
 
 part calibration, solve, slice, block, maps, vector, gray, overlay, region, lanes, measure, laws
-part proofs/flags, proofs/shares, proofs/regions
+part proofs/flags, proofs/shares, proofs/regions, proofs/totals

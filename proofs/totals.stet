@@ -1,0 +1,171 @@
+// Shows that the lanes add up just the values that a block selects.
+
+part of twoenergy
+
+proof fn totals_join(a: [i16], b: [i16]) {
+  decreases b.size
+
+  claim (a + b).sum() == a.sum() + b.sum()
+  claim squares_of(a + b) == squares_of(a) + squares_of(b)
+  claim least_of(a + b) == min(least_of(a), least_of(b))
+  claim most_of(a + b) == max(most_of(a), most_of(b))
+
+  if not b.is_empty() { totals_join(a, b[..b.size - 1]) }
+}
+
+proof fn values_join(values: [i16], a: [Int], b: [Int]) {
+  claim values_at(values, a + b) == values_at(values, a) + values_at(values, b)
+}
+
+// The values of a row that its first `count` bits select.
+spec fn selected(row: [i16; 32], bits: u32, count: Int) -> List<i16> {
+  decreases count
+
+  if not 0 < count <= 32 { return [] }
+  selected(row, bits, count - 1) + if has_bit32(bits, count - 1) { [row[count - 1]] } else { [] }
+}
+
+proof fn row_has_block(row: [i16; 32], values: [i16], block: Block, count: Int) {
+  require 0 <= count <= 32, every k in 0..32 { row[k] == value_at(values, block.start + k) }
+  decreases count
+
+  claim selected(row, block.bits, count) == values_at(values, block.positions(count))
+
+  if count > 0 {
+    row_has_block(row, values, block, count - 1)
+    values_join(values, block.positions(count - 1), [block.start + count - 1])
+  }
+}
+
+spec fn kept_at(row: [i16; 32], bits: u32, k: Int) -> Int {
+  if has_bit32(bits, k) { row[k] } else { 0 }
+}
+
+// What adding a row does to each lane.
+spec fn Lanes.follows(self, before: Lanes, row: [i16; 32], bits: u32) -> Bool {
+  (every k in 0..16 {
+    @sums[k] == before.sums[k] + kept_at(row, bits, 2 * k) + kept_at(row, bits, 2 * k + 1)
+  })
+    and (every k in 0..16 {
+      256 * @uppers[k] + @lowers[k]
+        == 256 * before.uppers[k]
+          + before.lowers[k]
+          + square(kept_at(row, bits, 2 * k))
+          + square(kept_at(row, bits, 2 * k + 1))
+    })
+    and (every k in 0..32 {
+      @leasts[k]
+        == if has_bit32(bits, k) { min(before.leasts[k], row[k]) } else { before.leasts[k] }
+    })
+    and every k in 0..32 {
+      @mosts[k] == if has_bit32(bits, k) { max(before.mosts[k], row[k]) } else { before.mosts[k] }
+    }
+}
+
+proof fn sums_follow(after: Lanes, before: Lanes, row: [i16; 32], bits: u32, count: Int) {
+  require 0 <= count <= 16, after.follows(before, row, bits)
+  decreases count
+
+  spec added = selected(row, bits, 2 * count)
+  claim after.sums[..count].sum() == before.sums[..count].sum() + added.sum()
+  claim 256 * after.uppers[..count].sum() + after.lowers[..count].sum()
+    == 256 * before.uppers[..count].sum() + before.lowers[..count].sum() + squares_of(added)
+
+  if count > 0 {
+    sums_follow(after, before, row, bits, count - 1)
+    one_more(row, bits, 2 * count - 2)
+    one_more(row, bits, 2 * count - 1)
+  }
+}
+
+proof fn one_more(row: [i16; 32], bits: u32, k: Int) {
+  require 0 <= k < 32
+
+  spec before = selected(row, bits, k)
+  spec after = selected(row, bits, k + 1)
+  claim after.sum() == before.sum() + kept_at(row, bits, k)
+  claim squares_of(after) == squares_of(before) + square(kept_at(row, bits, k))
+  claim least_of(after)
+    == if has_bit32(bits, k) { min(least_of(before), row[k]) } else { least_of(before) }
+  claim most_of(after)
+    == if has_bit32(bits, k) { max(most_of(before), row[k]) } else { most_of(before) }
+}
+
+proof fn ranges_follow(after: Lanes, before: Lanes, row: [i16; 32], bits: u32, count: Int) {
+  require 0 <= count <= 32, after.follows(before, row, bits)
+  decreases count
+
+  spec added = selected(row, bits, count)
+  claim least_of(after.leasts[..count]) == min(least_of(before.leasts[..count]), least_of(added))
+  claim most_of(after.mosts[..count]) == max(most_of(before.mosts[..count]), most_of(added))
+
+  if count > 0 {
+    ranges_follow(after, before, row, bits, count - 1)
+    one_more(row, bits, count - 1)
+  }
+}
+
+// Lanes that had the values at `done` now have those of a block too.
+proof fn lanes_gain_block(
+  after: Lanes,
+  before: Lanes,
+  row: [i16; 32],
+  values: [i16],
+  done: [Int],
+  block: Block,
+) {
+  require after.follows(before, row, block.bits), before.are_of(values_at(values, done))
+  require every k in 0..32 { row[k] == value_at(values, block.start + k) }
+
+  claim after.are_of(values_at(values, done + block.positions(block_size)))
+
+  sums_follow(after, before, row, block.bits, 16)
+  ranges_follow(after, before, row, block.bits, 32)
+  row_has_block(row, values, block, 32)
+  values_join(values, done, block.positions(block_size))
+  totals_join(values_at(values, done), values_at(values, block.positions(block_size)))
+}
+
+proof fn halves_make_square(value: i16) {
+  claim 256 * (value * (value >> 8)) + value * (value & 255) == square(value)
+
+  prove 256 * (value >> 8) + (value & 255) == value
+}
+
+proof fn new_lanes_are_empty() { claim Lanes {}.are_of([]) }
+
+proof fn next_block(blocks: [Block], i: Int) {
+  require 0 <= i < blocks.size
+
+  claim positions_in(blocks[..i + 1]) == positions_in(blocks[..i]) + blocks[i].positions(block_size)
+  claim blocks[i].positions(block_size).size == blocks[i].bits.count_ones()
+  claim if blocks[i].bits == 0 { positions_in(blocks[..i + 1]) == positions_in(blocks[..i]) }
+
+  ones_are_positions(blocks[i], block_size)
+}
+
+proof fn ones_are_positions(block: Block, count: Int) {
+  require 0 <= count <= block_size
+  decreases count
+
+  claim block.positions(count).size == low_bits(block.bits, count).count_ones()
+  claim count < block_size or low_bits(block.bits, count) == block.bits
+
+  if count > 0 {
+    ones_are_positions(block, count - 1)
+    one_more_bit(block.bits, count - 1)
+  }
+}
+
+spec fn low_bits(bits: u32, count: Int) -> u32 {
+  if 0 <= count < 32 { bits & ~(every_bit <<% count) } else { bits }
+}
+
+proof fn one_more_bit(bits: u32, k: Int) {
+  require 0 <= k < 32
+
+  claim low_bits(bits, k + 1).count_ones()
+      == low_bits(bits, k).count_ones() + Int(has_bit32(bits, k)) by {
+    cases k
+  }
+}
