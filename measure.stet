@@ -33,14 +33,48 @@ pub fn Maps.measure(self, region: Region) -> Measurement fails RegionError {
 // Measures every pixel of a region, in the slice's own units. On a scan of a known material, this
 // gives its reference reading and the noise.
 pub fn Slice.measure(self, region: Region) -> Statistics fails RegionError {
+  spec positions = region.positions(@width, 0, @values.size)
+  claim if not region.fits(self) {
+    fails :wrong_mask_size
+  } else if positions.is_empty() {
+    fails :no_pixels
+  } else {
+    succeeds and result.describes(values_at(@values, positions), 1)
+  }
+
   var pixels = 0, all = Totals {}
-  for (count, part) in region.map_parts(self, blocks => @totals(blocks)) {
+  for n, (count, part) in region.map_parts(self, blocks => @totals(blocks)) {
+    spec done = region.positions(@width, 0, region.part_start(self, n))
+
+    invariant pixels == done.size and all.are_of(values_at(@values, done))
+
+    spec next = region.part(self, n)
+    prove count == next.size and part.are_of(values_at(@values, next))
+    proof positions_join(
+      region,
+      @width,
+      0,
+      region.part_start(self, n),
+      region.part_start(self, n + 1),
+    )
+    proof parts_add_up(@values, done, next)
     pixels += count
     all = all.plus(part)
   }
 
   if pixels == 0 { fail :no_pixels }
   all.statistics(pixels, 1)
+}
+
+// Whether these are the statistics of some values, of which `unit` steps make 1. The sums are
+// exact, so only the floats' last few steps round.
+spec fn Statistics.describes(self, values: [i16], unit: Int) -> Bool {
+  spread = values.size * squares_of(values) - square(values.sum())
+  divisor = F64(values.size) * F64(unit)
+  identical(@mean, F64(values.sum()) / divisor)
+    and identical(@deviation, F64(spread).sqrt() / divisor)
+    and identical(@least, F64(least_of(values)) / F64(unit))
+    and identical(@most, F64(most_of(values)) / F64(unit))
 }
 
 spec fn values_at(values: [i16], positions: [Int]) -> List<i16> {
@@ -162,9 +196,18 @@ simd fn Maps.first_batch_totals(self, blocks: [Block]) -> MapTotals {
 }
 
 fn Slice.totals(self, blocks: [Block]) -> (Int, Totals) {
+  claim result.0 == positions_in(blocks).size
+    and result.1.are_of(values_at(@values, positions_in(blocks)))
+
   var pixels = 0, all = Totals {}
-  for start in 0..blocks.size by batch_size {
-    (count, batch) = @first_batch_totals(blocks[start..])
+  for n in 0..blocks.size.ceil_div(batch_size) {
+    spec done = positions_in(blocks[..min(n * batch_size, blocks.size)])
+
+    invariant pixels == done.size and all.are_of(values_at(@values, done))
+
+    (count, batch) = @first_batch_totals(blocks[n * batch_size..])
+    proof next_batch(blocks, n * batch_size)
+    proof parts_add_up(@values, done, first_batch(blocks[n * batch_size..]))
     pixels += count
     all = all.plus(batch)
   }
@@ -173,7 +216,7 @@ fn Slice.totals(self, blocks: [Block]) -> (Int, Totals) {
 }
 
 simd fn Slice.first_batch_totals(self, blocks: [Block]) -> (Int, Totals) {
-  spec batch = positions_in(blocks[..min(blocks.size, batch_size)])
+  spec batch = first_batch(blocks)
   claim result.0 == batch.size and result.1.are_of(values_at(@values, batch))
 
   simd512.enable()

@@ -40,6 +40,20 @@ spec fn Region.positions(self, width: Int, from: Int, to: Int) -> List<Int> {
   range_list(from, to).filter(i => @has(width, i))
 }
 
+spec fn Region.fits(self, slice: Slice) -> Bool {
+  if self is :mask(mask) { mask.size == slice.values.size }
+}
+
+// Where part n of `map_parts` starts.
+spec fn Region.part_start(self, slice: Slice, n: Int) -> Int {
+  size = slice.values.size
+  min(if @is_small(slice) { n * size } else { n * band_size }, size)
+}
+
+spec fn Region.part(self, slice: Slice, n: Int) -> List<Int> {
+  @positions(slice.width, @part_start(slice, n), @part_start(slice, n + 1))
+}
+
 // Returns what `add_up` makes of each part of the region. A large region has a part for each band
 // of the slice, and those are done on several threads.
 inline fn Region.map_parts<T: Owned>(self, slice: Slice, add_up: pure fn([Block]) -> T) -> List<T>
@@ -69,7 +83,7 @@ simd fn Region.blocks(self, slice: Slice, from: Size, to: Size) -> List<Block> {
   require from < to <= slice.values.size, from % block_size == 0
   require to % block_size == 0 or to == slice.values.size
 
-  proved require if self is :mask(mask) { mask.size == slice.values.size }
+  proved require @fits(slice)
 
   claim positions_in(result) == @positions(slice.width, from, to)
 

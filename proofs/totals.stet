@@ -169,3 +169,37 @@ proof fn one_more_bit(bits: u32, k: Int) {
     cases k
   }
 }
+
+spec fn first_batch(blocks: [Block]) -> List<Int> {
+  positions_in(blocks[..min(blocks.size, batch_size)])
+}
+
+proof fn next_batch(blocks: [Block], start: Int) {
+  require 0 <= start <= blocks.size
+
+  spec end = min(start + batch_size, blocks.size)
+  claim positions_in(blocks[..end]) == positions_in(blocks[..start]) + first_batch(blocks[start..])
+
+  blocks_join(blocks[..start], blocks[start..end])
+}
+
+proof fn blocks_join(a: [Block], b: [Block]) {
+  decreases b.size
+
+  claim positions_in(a + b) == positions_in(a) + positions_in(b)
+
+  if not b.is_empty() { blocks_join(a, b[..b.size - 1]) }
+}
+
+// `Totals.plus` does this to the totals of two parts.
+proof fn parts_add_up(values: [i16], first: [Int], second: [Int]) {
+  spec a = values_at(values, first)
+  spec b = values_at(values, second)
+  spec both = values_at(values, first + second)
+  claim both.sum() == a.sum() + b.sum() and squares_of(both) == squares_of(a) + squares_of(b)
+  claim least_of(both) == min(least_of(a), least_of(b))
+    and most_of(both) == max(most_of(a), most_of(b))
+
+  values_join(values, first, second)
+  totals_join(a, b)
+}
