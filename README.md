@@ -99,6 +99,9 @@ These cover every call that returns.
 - Each pixel of the overlay has the nearest color to its exact blend. A flagged pixel is more blue
   than red, so it never has the dye's color. Any other is more red than blue by just the shade that
   `dye_window` gives its dye, and is the gray view's if its dye is at or below that window's black.
+- A measurement counts each pixel of its region once, and no other, whatever the shape. Amounts come
+  from the exact sums and range of just the unflagged ones. A region is refused only if it has no
+  pixel, or is a mask of the wrong size.
 
 Contrast can't change a measurement, because `measure` takes no window, and drawing only reads the
 maps. The compiler enforces that.

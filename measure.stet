@@ -12,8 +12,47 @@ pub data Measurement { pixels: Int, flagged: Int, amounts: Amounts? }
 pub data Amounts { bone_percent: Statistics, dye_percent: Statistics, without_dye_hu: Statistics }
 
 pub fn Maps.measure(self, region: Region) -> Measurement fails RegionError {
+  spec positions = region.positions(@bone.width, 0, @flags.size)
+  spec unflagged = @unflagged(positions)
+  claim if not region.fits(@bone) {
+    fails :wrong_mask_size
+  } else if positions.is_empty() {
+    fails :no_pixels
+  } else {
+    succeeds
+  }
+
+  claim if succeeds {
+    result.pixels == positions.size
+      and result.flagged == positions.size - unflagged.size
+      and (result.amounts is none) == unflagged.is_empty()
+  }
+
+  // The amounts are those of the unflagged pixels alone.
+  claim if succeeds and result.amounts is some(found) {
+    found.bone_percent.describes(values_at(@bone.values, unflagged), 100)
+      and found.dye_percent.describes(values_at(@dye.values, unflagged), 100)
+      and found.without_dye_hu.describes(values_at(@without_dye.values, unflagged), 1)
+  }
+
   var all = MapTotals {}
-  for part in region.map_parts(@bone, blocks => @totals(blocks)) { all = all.plus(part) }
+  for n, part in region.map_parts(@bone, blocks => @totals(blocks)) {
+    spec done = region.positions(@bone.width, 0, region.part_start(@bone, n))
+
+    invariant all.are_of(self, done)
+
+    spec next = region.part(@bone, n)
+    prove part.are_of(self, next)
+    proof positions_join(
+      region,
+      @bone.width,
+      0,
+      region.part_start(@bone, n),
+      region.part_start(@bone, n + 1),
+    )
+    proof map_parts_add_up(self, all, done, part, next)
+    all = all.plus(part)
+  }
 
   MapTotals { pixels, mixes, bone, dye, without_dye } = all
   if pixels == 0 { fail :no_pixels }
@@ -28,6 +67,10 @@ pub fn Maps.measure(self, region: Region) -> Measurement fails RegionError {
   }
 
   Measurement { pixels, flagged: pixels - mixes, amounts }
+}
+
+spec fn Maps.unflagged(self, positions: [Int]) -> List<Int> {
+  positions.filter(i => not is_set(@flags, i))
 }
 
 // Measures every pixel of a region, in the slice's own units. On a scan of a known material, this
@@ -85,11 +128,17 @@ spec fn square(value: Int) -> Int { value * value }
 spec fn squares_of(values: [i16]) -> Int { values.sum(value => square(value)) }
 
 spec fn least_of(values: [i16]) -> i16 {
+  claim every value in values { result <= value }
+  claim values.is_empty() or values.has(result)
+
   last = values.last() else return 32_767
   min(least_of(values[..values.size - 1]), last)
 }
 
 spec fn most_of(values: [i16]) -> i16 {
+  claim every value in values { value <= result }
+  claim values.is_empty() or values.has(result)
+
   last = values.last() else return -32_768
   max(most_of(values[..values.size - 1]), last)
 }
@@ -122,6 +171,15 @@ data MapTotals {
   without_dye: Totals = Totals {},
 }
 
+spec fn MapTotals.are_of(self, maps: Maps, positions: [Int]) -> Bool {
+  unflagged = maps.unflagged(positions)
+  @pixels == positions.size
+    and @mixes == unflagged.size
+    and @bone.are_of(values_at(maps.bone.values, unflagged))
+    and @dye.are_of(values_at(maps.dye.values, unflagged))
+    and @without_dye.are_of(values_at(maps.without_dye.values, unflagged))
+}
+
 fn MapTotals.plus(self, other: MapTotals) -> MapTotals {
   MapTotals {
     pixels: @pixels + other.pixels,
@@ -143,21 +201,43 @@ inline fn Maps.prefetch_amounts(self, start: Size) {
 }
 
 fn Maps.totals(self, blocks: [Block]) -> MapTotals {
+  claim result.are_of(self, positions_in(blocks))
+
   for block in blocks.first_items(flags_ahead) { @flags.prefetch(block.start) }
   for block in blocks.first_items(maps_ahead) { @prefetch_amounts(block.start) }
 
   var all = MapTotals {}
-  for start in 0..blocks.size by batch_size { all = all.plus(@first_batch_totals(blocks[start..])) }
+  for n in 0..blocks.size.ceil_div(batch_size) {
+    spec done = positions_in(blocks[..min(n * batch_size, blocks.size)])
+
+    invariant all.are_of(self, done)
+
+    proof next_batch(blocks, n * batch_size)
+    batch = @first_batch_totals(blocks[n * batch_size..])
+    proof map_parts_add_up(self, all, done, batch, first_batch(blocks[n * batch_size..]))
+    all = all.plus(batch)
+  }
+
   all
 }
 
 // The blocks after the first batch are only prefetched.
 simd fn Maps.first_batch_totals(self, blocks: [Block]) -> MapTotals {
+  claim result.are_of(self, first_batch(blocks))
+
   simd512.enable()
 
   var pixels = 0, mixes = 0, bone = Lanes {}, dye = Lanes {}, without_dye = Lanes {}
+  proof new_lanes_are_empty()
   for i in 0..min(blocks.size, batch_size) {
     invariant bone.fits(i) and dye.fits(i) and without_dye.fits(i)
+
+    spec done = @unflagged(positions_in(blocks[..i]))
+
+    invariant pixels == positions_in(blocks[..i]).size and mixes == done.size
+    invariant bone.are_of(values_at(@bone.values, done))
+    invariant dye.are_of(values_at(@dye.values, done))
+    invariant without_dye.are_of(values_at(@without_dye.values, done))
 
     if blocks.get(i + flags_ahead) is some(later) { @flags.prefetch(later.start) }
     if blocks.get(i + maps_ahead) is some(next) and bits_at(@flags, next.start) != every_bit {
@@ -167,12 +247,16 @@ simd fn Maps.first_batch_totals(self, blocks: [Block]) -> MapTotals {
     block = blocks[i]
     pixels += block.bits.count_ones()
     bits = block.bits & ~bits_at(@flags, block.start)
+    spec kept = Block { start: block.start, bits }
+    proof next_block(blocks, i)
+    proof next_unflagged(self, positions_in(blocks[..i]), block, bits_at(@flags, block.start))
     if bits == 0 { continue }
 
     mixes += bits.count_ones()
     bone_row = row_at(@bone.values, block.start)
     dye_row = row_at(@dye.values, block.start)
     without_dye_row = row_at(@without_dye.values, block.start)
+    spec before = (bone, dye, without_dye)
 
     // Leaving pixels out is slow without AVX-512, so whole blocks get code of their own.
     if bits == every_bit {
@@ -184,6 +268,10 @@ simd fn Maps.first_batch_totals(self, blocks: [Block]) -> MapTotals {
       dye.add(dye_row, bits)
       without_dye.add(without_dye_row, bits)
     }
+
+    proof lanes_gain_block(bone, before.0, bone_row, @bone.values, done, kept)
+    proof lanes_gain_block(dye, before.1, dye_row, @dye.values, done, kept)
+    proof lanes_gain_block(without_dye, before.2, without_dye_row, @without_dye.values, done, kept)
   }
 
   MapTotals {

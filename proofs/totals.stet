@@ -203,3 +203,52 @@ proof fn parts_add_up(values: [i16], first: [Int], second: [Int]) {
   values_join(values, first, second)
   totals_join(a, b)
 }
+
+proof fn map_parts_add_up(
+  maps: Maps,
+  a_totals: MapTotals,
+  first: [Int],
+  b_totals: MapTotals,
+  second: [Int],
+) {
+  require a_totals.are_of(maps, first), b_totals.are_of(maps, second)
+
+  claim if a_totals.plus(b_totals) returns both { both.are_of(maps, first + second) }
+
+  (a, b) = (maps.unflagged(first), maps.unflagged(second))
+  prove maps.unflagged(first + second) == a + b
+  parts_add_up(maps.bone.values, a, b)
+  parts_add_up(maps.dye.values, a, b)
+  parts_add_up(maps.without_dye.values, a, b)
+}
+
+// Clearing the bits of a block's flags leaves just its unflagged pixels.
+proof fn next_unflagged(maps: Maps, done: [Int], block: Block, flagged: u32) {
+  require every k in 0..block_size { has_bit32(flagged, k) == is_set(maps.flags, block.start + k) }
+
+  spec kept = Block { start: block.start, bits: block.bits & ~flagged }
+  claim maps.unflagged(done + block.positions(block_size))
+    == maps.unflagged(done) + kept.positions(block_size)
+  claim kept.positions(block_size).size == kept.bits.count_ones()
+  claim if kept.bits == 0 {
+    maps.unflagged(done + block.positions(block_size)) == maps.unflagged(done)
+  }
+
+  bits_are_unflagged(maps, block, flagged, block_size)
+  ones_are_positions(kept, block_size)
+}
+
+proof fn bits_are_unflagged(maps: Maps, block: Block, flagged: u32, count: Int) {
+  require 0 <= count <= block_size
+  require every k in 0..block_size { has_bit32(flagged, k) == is_set(maps.flags, block.start + k) }
+  decreases count
+
+  spec kept = Block { start: block.start, bits: block.bits & ~flagged }
+  claim maps.unflagged(block.positions(count)) == kept.positions(count)
+
+  if count > 0 {
+    bits_are_unflagged(maps, block, flagged, count - 1)
+    prove has_bit32(kept.bits, count - 1)
+      == (has_bit32(block.bits, count - 1) and not has_bit32(flagged, count - 1))
+  }
+}
