@@ -84,7 +84,7 @@ bench/main.stet also times `separate_plain`, which takes over 3 ms, and bench/sh
 thin and huge slices.
 
 ## What's proved
-These cover every call that returns.
+- No call panics, and separating, drawing and measuring always end. Running out of memory isn't covered.
 - References are accepted exactly when they're in range and not too alike. With accepted ones, no
   reading is within the noise of both a pure material and a mix of the other two.
 - The SIMD and plain versions give exactly the same flags and maps, and refuse only slices of
@@ -112,5 +112,3 @@ maps. The compiler enforces that.
 - Regions and measurements. They must be exactly those of the plain
   versions in tests/plain.stet, on made-up scans of many shapes. test/vectors.sh repeats that with
   the built code, on real threads.
-
-Some indexes and sums are checked at run time, and not proved to be in range.

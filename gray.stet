@@ -90,6 +90,7 @@ pub data GrayImage { width: Size, height: Size, pixels: List<u8> }
 
 // Draws a scan or a map.
 pub fn Slice.gray_view(self, window: Window) -> GrayImage {
+  claim terminates
   claim result.width == @width and result.height == @height and result.pixels.size == @values.size
   claim every i, value in @values { result.pixels[i] == window.gray(value) }
 

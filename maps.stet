@@ -13,6 +13,7 @@ pub type Maps {
 
 // Separates two aligned slices with SIMD.
 pub fn Calibration.separate(self, low: Slice, high: Slice) -> Maps fails SliceError {
+  claim terminates
   claim same as Calibration.separate_plain
   claim succeeds == low.has_shape_of(high)
   claim if succeeds { @are_right_maps(result, low, high) }
@@ -23,6 +24,7 @@ pub fn Calibration.separate(self, low: Slice, high: Slice) -> Maps fails SliceEr
 
 // Gives the same answers as `separate`, a pixel at a time.
 pub fn Calibration.separate_plain(self, low: Slice, high: Slice) -> Maps fails SliceError {
+  claim terminates
   claim succeeds == low.has_shape_of(high)
   claim if succeeds { @are_right_maps(result, low, high) }
 

@@ -12,6 +12,8 @@ pub data Measurement { pixels: Int, flagged: Int, amounts: Amounts? }
 pub data Amounts { bone_percent: Statistics, dye_percent: Statistics, without_dye_hu: Statistics }
 
 pub fn Maps.measure(self, region: Region) -> Measurement fails RegionError {
+  claim terminates
+
   spec positions = region.positions(@bone.width, 0, @flags.size)
   spec unflagged = @unflagged(positions)
   claim if not region.fits(@bone) {
@@ -76,6 +78,8 @@ spec fn Maps.unflagged(self, positions: [Int]) -> List<Int> {
 // Measures every pixel of a region, in the slice's own units. On a scan of a known material, this
 // gives its reference reading and the noise.
 pub fn Slice.measure(self, region: Region) -> Statistics fails RegionError {
+  claim terminates
+
   spec positions = region.positions(@width, 0, @values.size)
   claim if not region.fits(self) {
     fails :wrong_mask_size
@@ -125,7 +129,12 @@ spec fn values_at(values: [i16], positions: [Int]) -> List<i16> {
 }
 
 spec fn square(value: Int) -> Int { value * value }
-spec fn squares_of(values: [i16]) -> Int { values.sum(value => square(value)) }
+
+spec fn squares_of(values: [i16]) -> Int {
+  claim 0 <= result <= (1 << 30) * values.size
+
+  values.sum(value => square(value))
+}
 
 spec fn least_of(values: [i16]) -> i16 {
   claim every value in values { result <= value }
@@ -153,7 +162,18 @@ spec fn Totals.are_of(self, values: [i16]) -> Bool {
     and @most == most_of(values)
 }
 
+// Whether they're no larger than those of `count` values can be.
+spec fn Totals.are_within(self, count: Int) -> Bool {
+  -32_768 * count <= @sum <= 32_768 * count and 0 <= @squares <= (1 << 30) * count
+}
+
+spec fn Totals.can_add(self, other: Totals) -> Bool {
+  -(1 << 100) <= @sum + other.sum <= 1 << 100 and 0 <= @squares + other.squares <= 1 << 100
+}
+
 fn Totals.plus(self, other: Totals) -> Totals {
+  proved require @can_add(other)
+
   Totals {
     sum: @sum + other.sum,
     squares: @squares + other.squares,
@@ -180,7 +200,16 @@ spec fn MapTotals.are_of(self, maps: Maps, positions: [Int]) -> Bool {
     and @without_dye.are_of(values_at(maps.without_dye.values, unflagged))
 }
 
+spec fn MapTotals.can_add(self, other: MapTotals) -> Bool {
+  0 <= @mixes + other.mixes <= @pixels + other.pixels <= 1 << 62
+    and @bone.can_add(other.bone)
+    and @dye.can_add(other.dye)
+    and @without_dye.can_add(other.without_dye)
+}
+
 fn MapTotals.plus(self, other: MapTotals) -> MapTotals {
+  proved require @can_add(other)
+
   MapTotals {
     pixels: @pixels + other.pixels,
     mixes: @mixes + other.mixes,
@@ -336,6 +365,10 @@ simd fn Slice.first_batch_totals(self, blocks: [Block]) -> (Int, Totals) {
 // `unit` is how many steps of a value make 1 in the answer.
 fn Totals.statistics(self, count: Int, unit: Int) -> Statistics {
   require count >= 1
+  proved require count <= 1 << 48, @are_within(count)
+
+  // With a count this small, the products below fit in an i128.
+  proof square_fits(@sum)
 
   // This difference is exact. In floats, a bright and even region would lose its digits.
   spread = count * @squares - @sum * @sum

@@ -9,6 +9,7 @@ pub data ColorImage { width: Size, height: Size, pixels: List<u8> }
 // and `dye_window` the shares of dye over which the orange goes from clear to solid. Flagged pixels
 // are tinted blue.
 pub fn Maps.dye_overlay(self, window: Window, dye_window: Window) -> ColorImage {
+  claim terminates
   claim result.width == @dye.width and result.height == @dye.height
   claim result.pixels.size == 4 * @flags.size
   claim every i, is_flagged in @flags {
@@ -92,6 +93,8 @@ spec fn is_all_air(pixels: [u8]) -> Bool {
 // One thread has to fill the image before the others can draw on it, so it uses the commonest
 // color, which is that of a flagged pixel over black.
 simd fn air_pixels(count: Size) -> List<u8> {
+  proved require count <= 1 << 48
+
   claim result.size == 4 * count and is_all_air(result)
 
   simd512.enable()

@@ -12,7 +12,7 @@ pub data Mix { bone: i16, dye: i16, without_dye: i16 }
 
 // Returns none if the reading is flagged: no mix of the references is within the noise allowance.
 pub fn Calibration.solve(self, reading: Reading) -> Mix? {
-  claim never panics
+  claim terminates
   claim (result is not none) == @is_near_a_mix(reading)
   claim if result is some(mix) { @references.is_solution(mix, reading) }
 
@@ -58,8 +58,8 @@ fn Calibration.is_near_a_mix(self, reading: Reading) -> Bool {
     and inward_area(tissue, bone, dye, reading) >= -@noise * distance(tissue, bone)
 }
 
-fn is_near_span(value: Int, a: Int, b: Int, c: Int, noise: Int) -> Bool {
-  min(a, min(b, c)) - noise <= value <= max(a, max(b, c)) + noise
+fn is_near_span(value: i16, a: i16, b: i16, c: i16, noise: i16) -> Bool {
+  Int(min(a, min(b, c))) - noise <= value <= Int(max(a, max(b, c))) + noise
 }
 
 // The area of a, b and `point`, which is positive if `point` is on the same side of a and b as
@@ -72,7 +72,6 @@ fn inward_area(a: Reading, b: Reading, corner: Reading, point: Reading) -> Int {
 fn share(part: Int, total: Int, unit: Int) -> i16 {
   require 1 <= total <= 1 << 29, -total <= part <= 2 * total, -16_000 <= unit <= 16_000
 
-  claim never panics
   claim is_close(result, part * unit, total)
   claim if part == 0 { result == 0 }
 

@@ -3,6 +3,9 @@
 
 pub module
 
+// No call can fail an index, a sum or a conversion, whatever its arguments.
+must not panic
+
 import masks
 import parallel
 import cpu/simd512

@@ -4,6 +4,8 @@ part of twoenergy
 
 // The positions of the pixels that some blocks select, with any repeats.
 spec fn positions_in(blocks: [Block]) -> List<Int> {
+  claim result.size <= block_size * blocks.size
+
   last = blocks.last() else return []
   positions_in(blocks[..blocks.size - 1]) + last.positions(block_size)
 }

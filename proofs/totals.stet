@@ -211,9 +211,12 @@ proof fn map_parts_add_up(
   b_totals: MapTotals,
   second: [Int],
 ) {
-  require a_totals.are_of(maps, first), b_totals.are_of(maps, second)
+  require a_totals.are_of(maps, first),
+    b_totals.are_of(maps, second),
+    first.size + second.size <= 1 << 62
 
-  claim if a_totals.plus(b_totals) returns both { both.are_of(maps, first + second) }
+  claim a_totals.can_add(b_totals)
+  claim a_totals.plus(b_totals).are_of(maps, first + second)
 
   (a, b) = (maps.unflagged(first), maps.unflagged(second))
   prove maps.unflagged(first + second) == a + b
@@ -251,4 +254,10 @@ proof fn bits_are_unflagged(maps: Maps, block: Block, flagged: u32, count: Int) 
     prove has_bit32(kept.bits, count - 1)
       == (has_bit32(block.bits, count - 1) and not has_bit32(flagged, count - 1))
   }
+}
+
+proof fn square_fits(sum: Int) {
+  require -(1 << 63) <= sum <= 1 << 63
+
+  claim 0 <= sum * sum <= 1 << 126
 }
