@@ -17,6 +17,9 @@ WindowError is Shown {
 }
 
 pub fn Window.new(black: Int, white: Int) -> Window fails WindowError {
+  claim succeeds == (-32_768 <= black < white <= 32_767)
+  claim if succeeds { result.black == black and result.white == white }
+
   if white <= black { fail :empty }
   if black < -32_768 or white > 32_767 { fail :out_of_range }
   Window { black: i16(black), white: i16(white) }
@@ -24,6 +27,14 @@ pub fn Window.new(black: Int, white: Int) -> Window fails WindowError {
 
 // A window as radiologists give it, such as level 40 and width 400 for soft tissue.
 pub fn Window.centered(level: Int, width: Int) -> Window fails WindowError {
+  // An odd width has its extra unit above the level.
+  spec below = width / 2
+  spec above = width - below
+  claim succeeds == (width >= 1 and level - below >= -32_768 and level + above <= 32_767)
+  claim if succeeds {
+    result.black == level - below and result.white == level + above
+  }
+
   if width < 1 { fail :empty }
   black = level.checked_sub(width / 2) else fail :out_of_range
   white = black.checked_add(width) else fail :out_of_range

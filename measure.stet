@@ -62,6 +62,9 @@ pub fn Maps.measure(self, region: Region) -> Measurement fails RegionError {
     return Measurement { pixels, flagged: pixels, amounts: none }
   }
 
+  proof spread_is_not_negative(values_at(@bone.values, unflagged))
+  proof spread_is_not_negative(values_at(@dye.values, unflagged))
+  proof spread_is_not_negative(values_at(@without_dye.values, unflagged))
   amounts = Amounts {
     bone_percent: bone.statistics(mixes, whole / 100),
     dye_percent: dye.statistics(mixes, whole / 100),
@@ -110,6 +113,7 @@ pub fn Slice.measure(self, region: Region) -> Statistics fails RegionError {
   }
 
   if pixels == 0 { fail :no_pixels }
+  proof spread_is_not_negative(values_at(@values, positions))
   all.statistics(pixels, 1)
 }
 
@@ -118,7 +122,8 @@ pub fn Slice.measure(self, region: Region) -> Statistics fails RegionError {
 spec fn Statistics.describes(self, values: [i16], unit: Int) -> Bool {
   spread = values.size * squares_of(values) - square(values.sum())
   divisor = F64(values.size) * F64(unit)
-  identical(@mean, F64(values.sum()) / divisor)
+  spread >= 0
+    and identical(@mean, F64(values.sum()) / divisor)
     and identical(@deviation, F64(spread).sqrt() / divisor)
     and identical(@least, F64(least_of(values)) / F64(unit))
     and identical(@most, F64(most_of(values)) / F64(unit))

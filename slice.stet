@@ -20,6 +20,11 @@ SliceError is Shown {
 }
 
 pub fn Slice.new(width: Int, height: Int, take values: List<i16>) -> Slice fails SliceError {
+  claim succeeds == (width >= 1 and height >= 1 and values.size == width * height)
+  claim if succeeds {
+    result.width == width and result.height == height and result.values == values
+  }
+
   if width < 1 or height < 1 { fail :empty }
   if width.checked_mul(height) != values.size { fail :wrong_value_count }
   Slice { width, height, values }

@@ -261,3 +261,32 @@ proof fn square_fits(sum: Int) {
 
   claim 0 <= sum * sum <= 1 << 126
 }
+
+proof fn spread_is_not_negative(values: [i16]) {
+  decreases values.size
+
+  claim values.size * squares_of(values) >= square(values.sum())
+
+  if values.last() is some(last) {
+    rest = values[..values.size - 1]
+    spread_is_not_negative(rest)
+    distances_are_not_negative(rest, last)
+    prove values.sum() == rest.sum() + last
+      and squares_of(values) == squares_of(rest) + square(last)
+  }
+}
+
+// This is the sum of the squares of the values' distances from `center`, multiplied out.
+proof fn distances_are_not_negative(values: [i16], center: Int) {
+  decreases values.size
+
+  claim squares_of(values) - 2 * center * values.sum() + values.size * square(center) >= 0
+
+  if values.last() is some(last) {
+    rest = values[..values.size - 1]
+    distances_are_not_negative(rest, center)
+    prove values.sum() == rest.sum() + last
+      and squares_of(values) == squares_of(rest) + square(last)
+    prove square(last - center) >= 0
+  }
+}
