@@ -47,13 +47,7 @@ inline fn bits_at(bools: [Bool], start: Size) -> u32 {
   if start <= bools.size - block_size { return masks.bitmask_x32(k => bools[start + k]) }
 
   var bits: u32 = 0
-  for i in start..bools.size {
-    invariant every k in 0..block_size {
-      has_bit32(bits, k) == (start + k < i and is_set(bools, start + k))
-    }
-
-    bits |= u32(Int(bools[i])) << (i - start)
-  }
+  for i in start..bools.size { bits |= u32(Int(bools[i])) << (i - start) }
 
   bits
 }

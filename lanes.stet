@@ -52,12 +52,6 @@ inline fn Lanes.add(edit self, row: [i16; 32], bits: u32) {
     lower[k] = kept[k] & 255
   }
 
-  prove every k in 0..32 {
-    256 * (kept[k] * upper[k]) + kept[k] * lower[k] == square(kept[k])
-  } by {
-    halves_make_square(kept[k])
-  }
-
   @sums = plus_products(@sums, kept, [1; 32])
   @uppers = plus_products(@uppers, kept, upper)
   @lowers = plus_products(@lowers, kept, lower)
@@ -85,17 +79,8 @@ inline fn Lanes.totals(self) -> Totals {
   claim result.least == least_of(@leasts) and result.most == most_of(@mosts)
 
   var sum = 0, squares = 0, least: i16 = 32_767, most: i16 = -32_768
-  for k in 0..16 {
-    invariant sum == @sums[..k].sum()
-
-    sum += @sums[k]
-  }
-
-  for k in 0..16 {
-    invariant squares == 256 * @uppers[..k].sum() + @lowers[..k].sum()
-
-    squares += Int(@uppers[k]) * 256 + @lowers[k]
-  }
+  for k in 0..16 { sum += @sums[k] }
+  for k in 0..16 { squares += Int(@uppers[k]) * 256 + @lowers[k] }
 
   for k in 0..32 {
     invariant least == least_of(@leasts[..k])

@@ -201,8 +201,6 @@ pub proof fn real_mix_gets_its_shares(
     and is_close(mix.without_dye, (parts.0 + parts.2) * tissue.high + parts.1 * bone.high, total)
 
   real_mix_is_never_flagged(calibration, parts, reading)
-  area_follows_share(reading, 0, dye, tissue, bone, (parts.2, parts.0, parts.1))
-  area_follows_share(reading, 0, tissue, bone, dye, parts)
   whole_area = area(tissue, bone, dye).abs()
   (_, bone_area, dye_area) = areas(reading, tissue, bone, dye)
   if calibration.solve(reading) is some(mix) {

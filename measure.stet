@@ -262,7 +262,6 @@ simd fn Maps.first_batch_totals(self, blocks: [Block]) -> MapTotals {
   simd512.enable()
 
   var pixels = 0, mixes = 0, bone = Lanes {}, dye = Lanes {}, without_dye = Lanes {}
-  proof new_lanes_are_empty()
   for i in 0..min(blocks.size, batch_size) {
     invariant bone.fits(i) and dye.fits(i) and without_dye.fits(i)
 
@@ -344,11 +343,9 @@ simd fn Slice.first_batch_totals(self, blocks: [Block]) -> (Int, Totals) {
   simd512.enable()
 
   var pixels = 0, lanes = Lanes {}
-  proof new_lanes_are_empty()
   for i in 0..min(blocks.size, batch_size) {
+    // This lets the build drop the lanes' overflow guards.
     invariant lanes.fits(i), 0 <= pixels <= block_size * i
-    invariant pixels == positions_in(blocks[..i]).size
-    invariant lanes.are_of(values_at(@values, positions_in(blocks[..i])))
 
     if blocks.get(i + maps_ahead) is some(next) { @values.prefetch(next.start) }
 

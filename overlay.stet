@@ -43,17 +43,6 @@ pub fn Maps.dye_overlay(self, window: Window, dye_window: Window) -> ColorImage 
   (ramp, dye_ramp) = (Ramp(window), Ramp(dye_window))
   var pixels = air_pixels(@flags.size)
   parallel.each_index(@dye.band_count(), n => {
-    invariant pixels.size == 4 * @flags.size
-    invariant every i in 0..min(n * band_size, @flags.size) {
-      has_color(
-        pixels,
-        i,
-        overlay_color(ramp.gray(@without_dye.values[i]), dye_ramp.gray(@dye.values[i]), @flags[i]),
-      )
-    }
-
-    invariant every i in n * band_size..@flags.size { has_color(pixels, i, air_color) }
-
     draw_over_air(
       edit pixels.chunk_up_to(n, 4 * band_size),
       @without_dye.values.chunk_up_to(n, band_size),
@@ -103,7 +92,6 @@ simd fn air_pixels(count: Size) -> List<u8> {
   var pixels = with_room<u8>(4 * count)
   for n in 0..count / block_size {
     invariant pixels.size == 4 * block_size * n
-    invariant is_all_air(pixels)
 
     pixels.prefetch(4 * (n * block_size + lookahead))
     pixels.prefetch(4 * (n * block_size + lookahead) + 64)

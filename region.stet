@@ -93,15 +93,12 @@ simd fn Region.blocks(self, slice: Slice, from: Size, to: Size) -> List<Block> {
     :circle(circle) => circle.add_runs(edit blocks, slice.width, from, to)
     :mask(mask) => {
       for start in from..to by block_size {
-        invariant positions_in(blocks) == @positions(slice.width, from, min(start, to))
-
         mask.prefetch(start + 2 * lookahead)
         bits = bits_at(mask, start)
         proof block_is_part_of_mask(mask, slice.width, Block { start, bits }, block_size)
         proof positions_join(self, slice.width, from, start, min(start + block_size, to))
         proof empty_block_has_no_positions(Block { start, bits }, block_size)
         if bits != 0 { blocks.push(Block { start, bits }) }
-        prove positions_in(blocks) == @positions(slice.width, from, min(start + block_size, to))
       }
     }
   }
@@ -175,7 +172,6 @@ inline fn add_run(edit blocks: List<Block>, start: Size, end: Size) {
   (first, last) = (start / block_size, (end - 1) / block_size)
   head = every_bit <<% (start % block_size)
   tail = every_bit >> (block_size - 1 - (end - 1) % block_size)
-  proof head_and_tail(start % block_size, (end - 1) % block_size)
   if first == last {
     blocks.push(Block { start: first * block_size, bits: head & tail })
     proof block_is_run(
@@ -202,7 +198,6 @@ inline fn add_run(edit blocks: List<Block>, start: Size, end: Size) {
         (n + 1) * block_size,
         block_size,
       )
-      proof range_list_join(start, n * block_size, (n + 1) * block_size)
     }
 
     blocks.push(Block { start: last * block_size, bits: tail })

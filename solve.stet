@@ -24,7 +24,6 @@ pub fn Calibration.solve(self, reading: Reading) -> Mix? {
   bone_area = inward_area(dye, tissue, bone, reading)
   dye_area = inward_area(tissue, bone, dye, reading)
   proof areas_are_bounded(self, reading)
-  proof areas_are_exact_parts(reading, tissue, bone, dye)
   bone_hu = share(bone_area, total, Int(bone.high) - tissue.high)
 
   // Where there's no dye to remove, the reading stays exactly as it is, however the floats round.

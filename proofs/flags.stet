@@ -13,7 +13,7 @@ proof fn near_reading_has_a_mix(calibration: Calibration, reading: Reading) {
   if is_near_segment(reading, noise, tissue, bone) {
     (all, steps) = (distance(tissue, bone), steps_along(reading, tissue, bone))
     closest_point_is_near(reading, noise, tissue, bone)
-    mix_explains(calibration, reading, (all - steps, steps, 0))
+    mix_explains(calibration, reading, (all - steps, steps, 0))  // Each branch names its mix.
   } else if is_near_segment(reading, noise, bone, dye) {
     (all, steps) = (distance(bone, dye), steps_along(reading, bone, dye))
     closest_point_is_near(reading, noise, bone, dye)
@@ -27,7 +27,7 @@ proof fn near_reading_has_a_mix(calibration: Calibration, reading: Reading) {
     beyond_a_side_is_near_one(reading, noise, bone, dye, tissue)
     beyond_a_side_is_near_one(reading, noise, dye, tissue, bone)
     areas_are_exact_parts(reading, tissue, bone, dye)
-    mix_explains(calibration, reading, areas(reading, tissue, bone, dye))
+    mix_explains(calibration, reading, areas(reading, tissue, bone, dye))  // It's inside.
   }
 }
 
@@ -87,7 +87,6 @@ proof fn closest_point_is_near(reading: Reading, noise: i16, a: Reading, b: Read
 
   (x, y) = (toward(reading.low, a.low, b.low), toward(reading.high, a.high, b.high))
   (across, up) = (toward(b.low, a.low, b.low), toward(b.high, a.high, b.high))
-  prove (across * y - up * x).abs() == area(a, b, reading).abs()
   steps_are_near(x, y, across, up, noise, steps)
   steps_are_near(y, x, up, across, noise, steps)
 }
@@ -125,7 +124,6 @@ proof fn beyond_a_side_is_near_one(
     or is_near_segment(reading, noise, b, c)
     or is_near_segment(reading, noise, c, a)
 
-  areas_are_exact_parts(reading, a, b, c)
   if parts.2 < 0 {
     if parts.0 < 0 {
       beyond_a_corner(reading, noise, b, c, a)
@@ -157,7 +155,6 @@ proof fn beyond_a_corner(reading: Reading, noise: i16, a: Reading, b: Reading, c
 
   claim is_near_segment(reading, noise, a, b) or is_near_segment(reading, noise, c, a)
 
-  areas_are_exact_parts(reading, a, b, c)
   far_side_leads_away(reading.low, noise, a.low, b.low, c.low, parts)
   far_side_leads_away(reading.high, noise, a.high, b.high, c.high, parts)
   crossing_side_is_far(reading, noise, a, b)

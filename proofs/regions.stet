@@ -29,17 +29,6 @@ proof fn block_is_run(block: Block, start: Int, end: Int, count: Int) {
   if count > 0 { block_is_run(block, start, end, count - 1) }
 }
 
-proof fn head_and_tail(first: Int, last: Int) {
-  require 0 <= first < block_size, 0 <= last < block_size
-
-  spec head = every_bit <<% first
-  spec tail = every_bit >> (block_size - 1 - last)
-  claim every k in 0..block_size { has_bit32(head, k) == (first <= k) }
-  claim every k in 0..block_size { has_bit32(tail, k) == (k <= last) }
-  claim every k in 0..block_size { has_bit32(head & tail, k) == (first <= k <= last) }
-  claim every k in 0..block_size { has_bit32(every_bit, k) }
-}
-
 proof fn block_is_part_of_mask(mask: List<Bool>, width: Size, block: Block, count: Int) {
   require width >= 1, 0 <= count <= block_size
   require every k in 0..block_size { has_bit32(block.bits, k) == is_set(mask, block.start + k) }
@@ -104,7 +93,6 @@ proof fn rows_add_run(
   claim region.positions(width, from, below)
     == region.positions(width, from, above) + range_list(max(start, from), min(end, to))
 
-  prove top * width <= bottom * width
   positions_join(region, width, from, above, below)
   region_is_run(region, width, above, below, start, end)
 }
@@ -126,21 +114,7 @@ proof fn row_adds_run(
     == region.positions(width, from, row_start(y, width, from, to))
       + range_list(max(y * width + left, from), min(y * width + right, to))
 
-  prove every i in y * width..(y + 1) * width {
-    region.has(width, i) == (y * width + left <= i < y * width + right)
-  } by {
-    row_of(i, width, y, y + 1)
-    prove i % width == i - y * width
-  }
-
   rows_add_run(region, width, from, to, y, y + 1, y * width + left, y * width + right)
-}
-
-proof fn row_of(i: Int, width: Int, top: Int, bottom: Int) {
-  require width >= 1, i >= 0
-
-  claim (top * width <= i) == (top <= i / width)
-  claim (i < bottom * width) == (i / width < bottom)
 }
 
 // The rows from `first` up to `end` are full, and no others that are between `from` and `to` have a
@@ -160,11 +134,6 @@ proof fn full_rows_are_run(
 
   claim region.positions(width, from, to)
     == range_list(max(first * width, from), min(end * width, to))
-
-  prove every i in from..to { region.has(width, i) == (first * width <= i < end * width) } by {
-    row_of(i, width, first, end)
-    row_of(i, width, from / width, to.ceil_div(width))
-  }
 
   region_is_run(region, width, from, to, first * width, end * width)
 }
@@ -187,11 +156,6 @@ proof fn other_rows_are_empty(
   spec stop = row_start(max(first, end), width, from, to)
   claim region.positions(width, from, start).is_empty()
   claim region.positions(width, from, to) == region.positions(width, from, stop)
-
-  prove every i in from..to { start <= i < stop or not region.has(width, i) } by {
-    row_of(i, width, first, max(first, end))
-    row_of(i, width, from / width, to.ceil_div(width))
-  }
 
   region_is_run(region, width, from, start, 0, 0)
   region_is_run(region, width, stop, to, 0, 0)

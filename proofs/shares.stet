@@ -45,8 +45,6 @@ proof fn equal_fractions_are_close(value: Int, unit: Int, a: Int, b: Int, c: Int
   require b >= 1, d >= 1, a * d == c * b, is_close(value, unit * a, b)
 
   claim is_close(value, unit * c, d)
-
-  prove (value * d - unit * c) * b == (value * b - unit * a) * d
 }
 
 // A lane does the same floating-point steps as `solve`, and a mix's values are too small to clamp.
@@ -79,8 +77,6 @@ proof fn lane_has_share(part: i32, total: i32, unit: i16) {
   require 1 <= total <= 1 << 29, -Int(total) <= part <= 2 * Int(total), -16_000 <= unit <= 16_000
 
   claim nearest_in_lane(F32(part) * (F32(unit) / F32(total))) == share(part, total, unit)
-
-  product_is_close(part, total, unit)
 }
 
 proof fn noise_is_bounded(a: Reading, b: Reading, c: Reading, noise: i16) {
@@ -89,6 +85,5 @@ proof fn noise_is_bounded(a: Reading, b: Reading, c: Reading, noise: i16) {
 
   claim noise <= max_noise
 
-  scaled_error(b.low - a.low, c.high - a.high, 2 * max_reference)
   scaled_error(b.high - a.high, c.low - a.low, 2 * max_reference)
 }

@@ -31,10 +31,7 @@ proof fn row_has_block(row: [i16; 32], values: [i16], block: Block, count: Int) 
 
   claim selected(row, block.bits, count) == values_at(values, block.positions(count))
 
-  if count > 0 {
-    row_has_block(row, values, block, count - 1)
-    values_join(values, block.positions(count - 1), [block.start + count - 1])
-  }
+  if count > 0 { row_has_block(row, values, block, count - 1) }
 }
 
 spec fn kept_at(row: [i16; 32], bits: u32, k: Int) -> Int {
@@ -99,10 +96,7 @@ proof fn ranges_follow(after: Lanes, before: Lanes, row: [i16; 32], bits: u32, c
   claim least_of(after.leasts[..count]) == min(least_of(before.leasts[..count]), least_of(added))
   claim most_of(after.mosts[..count]) == max(most_of(before.mosts[..count]), most_of(added))
 
-  if count > 0 {
-    ranges_follow(after, before, row, bits, count - 1)
-    one_more(row, bits, count - 1)
-  }
+  if count > 0 { ranges_follow(after, before, row, bits, count - 1) }
 }
 
 // Lanes that had the values at `done` now have those of a block too.
@@ -126,22 +120,12 @@ proof fn lanes_gain_block(
   totals_join(values_at(values, done), values_at(values, block.positions(block_size)))
 }
 
-proof fn halves_make_square(value: i16) {
-  claim 256 * (value * (value >> 8)) + value * (value & 255) == square(value)
-
-  prove 256 * (value >> 8) + (value & 255) == value
-}
-
-proof fn new_lanes_are_empty() { claim Lanes {}.are_of([]) }
-
 proof fn next_block(blocks: [Block], i: Int) {
   require 0 <= i < blocks.size
 
   claim positions_in(blocks[..i + 1]) == positions_in(blocks[..i]) + blocks[i].positions(block_size)
   claim blocks[i].positions(block_size).size == blocks[i].bits.count_ones()
   claim if blocks[i].bits == 0 { positions_in(blocks[..i + 1]) == positions_in(blocks[..i]) }
-
-  ones_are_positions(blocks[i], block_size)
 }
 
 proof fn ones_are_positions(block: Block, count: Int) {
@@ -165,9 +149,7 @@ proof fn one_more_bit(bits: u32, k: Int) {
   require 0 <= k < 32
 
   claim low_bits(bits, k + 1).count_ones()
-      == low_bits(bits, k).count_ones() + Int(has_bit32(bits, k)) by {
-    cases k
-  }
+    == low_bits(bits, k).count_ones() + Int(has_bit32(bits, k))
 }
 
 spec fn first_batch(blocks: [Block]) -> List<Int> {
@@ -219,7 +201,6 @@ proof fn map_parts_add_up(
   claim a_totals.plus(b_totals).are_of(maps, first + second)
 
   (a, b) = (maps.unflagged(first), maps.unflagged(second))
-  prove maps.unflagged(first + second) == a + b
   parts_add_up(maps.bone.values, a, b)
   parts_add_up(maps.dye.values, a, b)
   parts_add_up(maps.without_dye.values, a, b)
@@ -249,11 +230,7 @@ proof fn bits_are_unflagged(maps: Maps, block: Block, flagged: u32, count: Int) 
   spec kept = Block { start: block.start, bits: block.bits & ~flagged }
   claim maps.unflagged(block.positions(count)) == kept.positions(count)
 
-  if count > 0 {
-    bits_are_unflagged(maps, block, flagged, count - 1)
-    prove has_bit32(kept.bits, count - 1)
-      == (has_bit32(block.bits, count - 1) and not has_bit32(flagged, count - 1))
-  }
+  if count > 0 { bits_are_unflagged(maps, block, flagged, count - 1) }
 }
 
 proof fn square_fits(sum: Int) {
@@ -271,8 +248,6 @@ proof fn spread_is_not_negative(values: [i16]) {
     rest = values[..values.size - 1]
     spread_is_not_negative(rest)
     distances_are_not_negative(rest, last)
-    prove values.sum() == rest.sum() + last
-      and squares_of(values) == squares_of(rest) + square(last)
   }
 }
 
@@ -285,8 +260,6 @@ proof fn distances_are_not_negative(values: [i16], center: Int) {
   if values.last() is some(last) {
     rest = values[..values.size - 1]
     distances_are_not_negative(rest, center)
-    prove values.sum() == rest.sum() + last
-      and squares_of(values) == squares_of(rest) + square(last)
     prove square(last - center) >= 0
   }
 }
