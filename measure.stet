@@ -45,13 +45,7 @@ pub fn Maps.measure(self, region: Region) -> Measurement fails RegionError {
 
     spec next = region.part(@bone, n)
     prove part.are_of(self, next)
-    proof positions_join(
-      region,
-      @bone.width,
-      0,
-      region.part_start(@bone, n),
-      region.part_start(@bone, n + 1),
-    )
+    proof next_part(region, @bone, n)
     proof map_parts_add_up(self, all, done, part, next)
     all = all.plus(part)
   }
@@ -100,13 +94,7 @@ pub fn Slice.measure(self, region: Region) -> Statistics fails RegionError {
 
     spec next = region.part(self, n)
     prove count == next.size and part.are_of(values_at(@values, next))
-    proof positions_join(
-      region,
-      @width,
-      0,
-      region.part_start(self, n),
-      region.part_start(self, n + 1),
-    )
+    proof next_part(region, self, n)
     proof parts_add_up(@values, done, next)
     pixels += count
     all = all.plus(part)

@@ -44,16 +44,6 @@ spec fn Region.fits(self, slice: Slice) -> Bool {
   if self is :mask(mask) { mask.size == slice.values.size }
 }
 
-// Where part n of `map_parts` starts.
-spec fn Region.part_start(self, slice: Slice, n: Int) -> Int {
-  size = slice.values.size
-  min(if @is_small(slice) { n * size } else { n * band_size }, size)
-}
-
-spec fn Region.part(self, slice: Slice, n: Int) -> List<Int> {
-  @positions(slice.width, @part_start(slice, n), @part_start(slice, n + 1))
-}
-
 // Returns what `add_up` makes of each part of the region. A large region has a part for each band
 // of the slice, and those are done on several threads.
 inline fn Region.map_parts<T: Owned>(self, slice: Slice, add_up: pure fn([Block]) -> T) -> List<T>
@@ -174,39 +164,19 @@ inline fn add_run(edit blocks: List<Block>, start: Size, end: Size) {
   tail = every_bit >> (block_size - 1 - (end - 1) % block_size)
   if first == last {
     blocks.push(Block { start: first * block_size, bits: head & tail })
-    proof block_is_run(
-      Block { start: first * block_size, bits: head & tail },
-      start,
-      end,
-      block_size,
-    )
+    proof pushed_run(blocks, start, end)
   } else {
     blocks.push(Block { start: first * block_size, bits: head })
-    proof block_is_run(
-      Block { start: first * block_size, bits: head },
-      start,
-      (first + 1) * block_size,
-      block_size,
-    )
+    proof pushed_run(blocks, start, (first + 1) * block_size)
     for n in first + 1..last {
       invariant positions_in(blocks) == positions_in(old blocks) + range_list(start, n * block_size)
 
       blocks.push(Block { start: n * block_size, bits: every_bit })
-      proof block_is_run(
-        Block { start: n * block_size, bits: every_bit },
-        n * block_size,
-        (n + 1) * block_size,
-        block_size,
-      )
+      proof pushed_run(blocks, n * block_size, (n + 1) * block_size)
     }
 
     blocks.push(Block { start: last * block_size, bits: tail })
-    proof block_is_run(
-      Block { start: last * block_size, bits: tail },
-      last * block_size,
-      end,
-      block_size,
-    )
+    proof pushed_run(blocks, last * block_size, end)
     proof range_list_join(start, last * block_size, end)
   }
 }

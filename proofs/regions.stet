@@ -19,6 +19,20 @@ spec fn Block.positions(self, count: Int) -> List<Int> {
   @positions(count - 1) + if has_bit32(@bits, count - 1) { [@start + count - 1] } else { [] }
 }
 
+// The last of the blocks has just the pixels from `start` up to `end`.
+proof fn pushed_run(blocks: [Block], start: Int, end: Int) {
+  require not blocks.is_empty()
+
+  spec block = blocks[blocks.size - 1]
+
+  require block.start <= start <= end <= block.start + block_size
+  require every k in 0..block_size { has_bit32(block.bits, k) == (start <= block.start + k < end) }
+
+  claim block.positions(block_size) == range_list(start, end)
+
+  block_is_run(block, start, end, block_size)
+}
+
 proof fn block_is_run(block: Block, start: Int, end: Int, count: Int) {
   require 0 <= count <= block_size, block.start <= start <= end
   require every k in 0..block_size { has_bit32(block.bits, k) == (start <= block.start + k < end) }
@@ -196,4 +210,27 @@ proof fn circle_is_in_rows(
   }
 
   other_rows_are_empty(region, width, from, to, first, end)
+}
+
+// Where part n of `map_parts` starts.
+spec fn Region.part_start(self, slice: Slice, n: Int) -> Int {
+  size = slice.values.size
+  min(if @is_small(slice) { n * size } else { n * band_size }, size)
+}
+
+spec fn Region.part(self, slice: Slice, n: Int) -> List<Int> {
+  @positions(slice.width, @part_start(slice, n), @part_start(slice, n + 1))
+}
+
+proof fn next_part(region: Region, slice: Slice, n: Size) {
+  claim region.positions(slice.width, 0, region.part_start(slice, n + 1))
+    == region.positions(slice.width, 0, region.part_start(slice, n)) + region.part(slice, n)
+
+  positions_join(
+    region,
+    slice.width,
+    0,
+    region.part_start(slice, n),
+    region.part_start(slice, n + 1),
+  )
 }
