@@ -21,6 +21,14 @@ test "a mix of all three loses only its dye" {
   expect mix == Mix { bone: 2000, dye: 4000, without_dye: 40 + 172 }
 }
 
+test "the faintest dye is still removed" {
+  corner = References { tissue: reading(0, 0), bone: reading(8000, 0), dye: reading(0, 8000) }
+  calibration = Calibration(corner, 1)
+  expect calibration.solve(reading(4000, 0)) == Mix { bone: 5000, dye: 0, without_dye: 0 }
+  expect calibration.solve(reading(4000, 1)) == Mix { bone: 5000, dye: 1, without_dye: 0 }
+  expect calibration.solve(reading(4000, -1)) == Mix { bone: 5000, dye: -1, without_dye: 0 }
+}
+
 test "air, fat, metal, padding and swapped scans are flagged" {
   (low, high) = each((-1000, -1000), (-110, -80), (3071, 3071), (-32768, -32768), (390, 1050))
   expect Calibration(typical, 20).solve(reading(low, high)) is none
