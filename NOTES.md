@@ -17,6 +17,8 @@
    A pixel that no such mix explains is always flagged.
 6. Apart from noise, bone shows no dye, and removing the dye leaves bone as it was.
 7. A flagged pixel is never shown as dye, and never counts toward a measured amount.
+8. Each pixel of a region counts exactly once.
+9. The overlay draws each unflagged pixel's dye as the dye window says, and no other dye.
 
 ## Other rules
 - A reference must be within -8000 to 8000 HU, so that flags are exact in 32-bit lanes. A pixel can

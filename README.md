@@ -84,31 +84,49 @@ bench/main.stet also times `separate_plain`, which takes over 3 ms, and bench/sh
 thin and huge slices.
 
 ## What's proved
-- No call panics, and separating, drawing and measuring always end. Running out of memory isn't covered.
-- References are accepted exactly when they're in range and not too alike. With accepted ones, no
-  reading is within the noise of both a pure material and a mix of the other two.
+The claims are beside the code, and laws.stet has those about real mixes. proofs/ has their lemmas.
+
+**Every call**
+- No call panics, and separating, drawing and measuring always end. Running out of memory isn't
+  covered. No rule is left to a check at run time, apart from refusing bad input.
+- A slice or a window is accepted exactly when its numbers are valid, and keeps those numbers.
+
+**Separating**
+- References are accepted exactly when they're in range and pass the test for being too alike. With
+  accepted ones, no reading is within the noise of both a pure material and a mix of the other two.
 - The SIMD and plain versions give exactly the same flags and maps, and refuse only slices of
   different shapes. Each pixel gets `solve`'s answer. A flagged one has 0 in the bone and dye maps,
   and keeps its high-energy reading.
 - A real mix is never flagged while its noise is within the allowance, and a pixel that no mix
   explains is always flagged.
-- Without noise, `solve` gives bone of any density no dye, and the same reading with the dye removed.
-  It gives any mix its own shares and dye-free value, to within 2 units (0.02%, or 2 HU).
+- Without noise, bone of any density shows no dye, and reads the same with the dye removed.
+- Without noise, any mix gets its own shares and dye-free value, to within 2 units (0.02%, or 2 HU).
+  A noisy pixel that isn't flagged is as close to the exact solution for its readings.
+
+**Drawing**
 - A higher value is never darker in the gray view. A window's ends are black and white, and each
   gray between them is within 0.51 of a shade of a straight line.
 - Each pixel of the overlay has the nearest color to its exact blend. A flagged pixel is more blue
   than red, so it never has the dye's color. Any other is more red than blue by just the shade that
   `dye_window` gives its dye, and is the gray view's if its dye is at or below that window's black.
-- A measurement counts each pixel of its region once, and no other, whatever the shape. Amounts come
-  from the exact sums and range of just the unflagged ones. A region is refused only if it has no
-  pixel, or is a mask of the wrong size.
 
-Contrast can't change a measurement, because `measure` takes no window, and drawing only reads the
-maps. The compiler enforces that.
+**Measuring**
+- A measurement counts each pixel of its region once, and no other, whatever the shape. A region is
+  refused exactly when it has no pixel of the slice, or is a mask of the wrong size.
+- The amounts come from the exact count, sums and range of just the region's unflagged pixels, by
+  the usual formulas in 64-bit floats. `slice.measure` does the same with all of its pixels.
+- So a measurement depends only on the maps and the region. Contrast can't change it, because
+  drawing only reads the maps. The compiler enforces that.
 
 ## What's only tested
-- That shares and dye-free values are within 0.51 of a unit of the exact ones. They're compared with
-  an independent model.
-- Regions and measurements. They must be exactly those of the plain
-  versions in tests/plain.stet, on made-up scans of many shapes. test/vectors.sh repeats that with
-  the built code, on real threads.
+- That shares and dye-free values are within 0.51 of a unit of the exact ones, which is closer than
+  the prover can follow the rounding. They're compared with an independent model.
+- That the test for being too alike refuses no more than it should, so that usable references are
+  accepted. Examples check both sides of its limit.
+- That the last rounding of a mean or a deviation is small. It's within 1e-9 on made-up scans.
+- Which error a refused calibration, slice or window gets, and `slice.get`.
+- That the built code does what its source says, on real vector instructions and threads.
+  test/vectors.sh runs every pair of readings from -1024 to 3071 HU for two calibrations, and
+  compares made-up scans of many shapes with the plain versions in tests/plain.stet. It does that
+  with and without AVX-512, and on one core, three and all of them.
+- The demo. Nothing is proved about it or the benchmarks.
