@@ -156,7 +156,7 @@ proof fn beyond_a_corner(reading: Reading, noise: i16, a: Reading, b: Reading, c
   claim is_near_segment(reading, noise, a, b) or is_near_segment(reading, noise, c, a)
 
   far_side_leads_away(reading.low, noise, a.low, b.low, c.low, parts)
-  far_side_leads_away(reading.high, noise, a.high, b.high, c.high, parts)
+  far_side_leads_away(reading.high, noise, a.high, b.high, c.high, parts)  // And on the other scan.
   crossing_side_is_far(reading, noise, a, b)
 }
 

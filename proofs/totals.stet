@@ -260,6 +260,6 @@ proof fn distances_are_not_negative(values: [i16], center: Int) {
   if values.last() is some(last) {
     rest = values[..values.size - 1]
     distances_are_not_negative(rest, center)
-    prove square(last - center) >= 0
+    prove square(last - center) >= 0  // This is what the last value adds.
   }
 }
