@@ -40,6 +40,8 @@ spec fn Lanes.are_of(self, values: [i16]) -> Bool {
 }
 
 inline fn Lanes.add(edit self, row: [i16; 32], bits: u32) {
+  proved require @fits(batch_size - 1)  // There's room for one more block.
+
   claim @follows(old self, row, bits)
 
   var kept = [i16(0); 32], upper: [Half; 32] = [0; 32], lower: [Half; 32] = [0; 32]
@@ -58,6 +60,12 @@ inline fn Lanes.add(edit self, row: [i16; 32], bits: u32) {
 }
 
 inline fn plus_products(lanes: [i32; 16], a: [i16; 32], b: [Half; 32]) -> [i32; 16] {
+  // A program that adds this package searches only briefly for a guard's proof. Without this, it
+  // keeps an overflow guard on each lane. A `require` can't call the spec function `fits`.
+  require every k in 0..16 {
+    -most_per_block * (batch_size - 1) <= lanes[k] <= most_per_block * (batch_size - 1)
+  }
+
   claim every k in 0..16 {
     -most_per_block <= Int(result[k]) - lanes[k] <= most_per_block
   }
