@@ -44,6 +44,8 @@ proof fn block_is_run(block: Block, start: Int, end: Int, count: Int) {
 }
 
 proof fn block_is_part_of_mask(mask: List<Bool>, width: Size, block: Block, count: Int) {
+  // Every real list is this small, but a lemma's needn't be. A user's release fails without this.
+  require mask.size <= Size.max_items()
   require width >= 1, 0 <= count <= block_size
   require every k in 0..block_size { has_bit32(block.bits, k) == is_set(mask, block.start + k) }
   decreases count
