@@ -337,11 +337,8 @@ simd fn Slice.first_batch_totals(self, blocks: [Block]) -> (Int, Totals) {
 
     if blocks.get(i + maps_ahead) is some(next) { @values.prefetch(next.start) }
 
-    // No block is empty, but without this test the build keeps overflow guards on the lanes.
     block = blocks[i]
     proof next_block(blocks, i)
-    if block.bits == 0 { continue }
-
     pixels += block.bits.count_ones()
     spec before = lanes
     row = row_at(@values, block.start)
