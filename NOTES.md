@@ -1,12 +1,7 @@
 # Notes
 
 ## Open questions about the spec
-- **Which materials?** The spec names bone and dye. Two scans can tell three shares that add up to
-  100%, so the third reference is the tissue that they sit in. Fat, air and metal are none of the
-  three, and are flagged. So is dye or bone that is stronger than its reference.
-- **How alike is too alike, and which mix makes no sense?** The spec gives no numbers. Both follow
-  from one that the caller gives: how far noise can move a reading.
-- **Which scan is the dye removed from?** The high-energy one, where dye shows least.
+None.
 
 ## Rules that must always hold
 1. Reference materials that are too alike to separate are refused.
@@ -19,8 +14,15 @@
 7. A flagged pixel is never shown as dye, and never counts toward a measured amount.
 8. Each pixel of a region counts exactly once.
 9. The overlay draws each unflagged pixel's dye as the dye window says, and no other dye.
+10. A new program with nothing cached can add the package without an error, and can be released with
+    any of its calls, even if it forbids panics.
 
 ## Other rules
+- There are three references: tissue, bone and dye. Fat, air and metal are none of the three, and
+  are flagged. So is dye or bone that is stronger than its reference.
+- One noise allowance decides both which references are refused and which pixels are flagged.
+- Dye is removed from the high-energy scan.
+- The maps' fields are public, for callers to read.
 - A reference must be within -8000 to 8000 HU, so that flags are exact in 32-bit lanes. A pixel can
   be any 16-bit number.
 - The noise allowance is at least 1 HU, since readings are whole numbers.
