@@ -7,7 +7,9 @@ gives you material maps, a view with the dye removed, a dye overlay and measurem
 It's made for teaching, and not for diagnosis.
 
 ## Use it
-Add this folder with `stet add DIR scans/twoenergy`.
+Add this folder with `stet add DIR scans/twoenergy`. With nothing cached, that takes about 30 seconds
+on four cores (90 seconds of processor time), because Stet proves that no call panics. Your program
+can say `must not panic` too, and then its first release takes about 20 seconds.
 
 ```stet
 import scans/twoenergy { Calibration, Circle, Reading, References, Slice, Window }
@@ -129,4 +131,8 @@ The claims are beside the code, and laws.stet has those about real mixes. proofs
   test/vectors.sh runs every pair of readings from -1024 to 3071 HU for two calibrations, and
   compares made-up scans of many shapes with the plain versions in tests/plain.stet. It does that
   with and without AVX-512, and on one core, three and all of them.
+- That a new program with an empty cache can add the package, and be released with any of its calls
+  even if it forbids panics. test/new_user.sh and test/no_panic.sh release the example above, and
+  test/every_call.sh releases all of the calls together. slow/each_call.sh releases each one alone.
+  That takes five minutes, so run it by hand after you change a proof.
 - The demo. Nothing is proved about it or the benchmarks.
