@@ -15,7 +15,7 @@ pub type Maps {
 pub fn Calibration.separate(self, low: Slice, high: Slice) -> Maps fails SliceError {
   claim terminates
   claim same as Calibration.separate_plain
-  claim succeeds == low.has_shape_of(high)
+  claim if are_aligned(low, high) { succeeds } else { fails :different_shapes }
   claim if succeeds { @are_right_maps(result, low, high) }
 
   if not low.has_shape_of(high) { fail :different_shapes }
@@ -25,16 +25,19 @@ pub fn Calibration.separate(self, low: Slice, high: Slice) -> Maps fails SliceEr
 // Gives the same answers as `separate`, a pixel at a time.
 pub fn Calibration.separate_plain(self, low: Slice, high: Slice) -> Maps fails SliceError {
   claim terminates
-  claim succeeds == low.has_shape_of(high)
+  claim if are_aligned(low, high) { succeeds } else { fails :different_shapes }
   claim if succeeds { @are_right_maps(result, low, high) }
 
   if not low.has_shape_of(high) { fail :different_shapes }
   solve_each(self, low.values, high.values).into_maps(low)
 }
 
+// The claims don't call `has_shape_of`, since a slip there would then change them too.
+spec fn are_aligned(a: Slice, b: Slice) -> Bool { (a.width, a.height) == (b.width, b.height) }
+
 // Both versions claim this, so they flag exactly the same pixels.
 spec fn Calibration.are_right_maps(self, maps: Maps, low: Slice, high: Slice) -> Bool {
-  maps.bone.has_shape_of(low) and high.has_shape_of(low) and every i in 0..low.values.size {
+  are_aligned(maps.bone, low) and are_aligned(high, low) and every i in 0..low.values.size {
     (maps.bone.values[i], maps.dye.values[i], maps.without_dye.values[i], maps.flags[i])
       == @pixel(low.values[i], high.values[i])
   }
