@@ -92,6 +92,8 @@ The claims are beside the code, and laws.stet has those about real mixes. proofs
 - No call panics, and separating, drawing and measuring always end. Running out of memory isn't
   covered. No rule is left to a check at run time, apart from refusing bad input.
 - A slice or a window is accepted exactly when its numbers are valid, and keeps those numbers.
+  `slice.get` gives each pixel's value, and none for any place that's outside the slice.
+- Each refusal has the error that names its cause.
 
 **Separating**
 - References are accepted exactly when they're in range and pass the test for being too alike. With
@@ -126,7 +128,6 @@ The claims are beside the code, and laws.stet has those about real mixes. proofs
 - That the test for being too alike refuses no more than it should, so that usable references are
   accepted. Examples check both sides of its limit.
 - That the last rounding of a mean or a deviation is small. It's within 1e-9 on made-up scans.
-- Which error a refused calibration, slice or window gets, and `slice.get`.
 - That the built code does what its source says, on real vector instructions and threads.
   test/vectors.sh runs every pair of readings from -1024 to 3071 HU for two calibrations, and
   compares made-up scans of many shapes with the plain versions in tests/plain.stet. It does that

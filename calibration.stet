@@ -36,6 +36,19 @@ pub fn Calibration.new(references: References, noise: i16) -> Calibration fails 
   claim succeeds == (references.is_in_range() and noise >= 1 and references.is_separable(noise))
   claim if succeeds { result.references == references and result.noise == noise }
 
+  // The limit is written out, so that a slip in `is_in_range` can't move it.
+  spec is_off_scale = [references.tissue, references.bone, references.dye].any(reading => {
+    not -8000 <= reading.low <= 8000 or not -8000 <= reading.high <= 8000
+  })
+
+  claim if is_off_scale {
+    fails :reference_out_of_range
+  } else if noise < 1 {
+    fails :noise_too_small
+  } else {
+    succeeds or fails :too_alike
+  }
+
   if not references.is_in_range() { fail :reference_out_of_range }
   if noise < 1 { fail :noise_too_small }
   if not references.is_separable(noise) { fail :too_alike }

@@ -19,6 +19,7 @@ WindowError is Shown {
 pub fn Window.new(black: Int, white: Int) -> Window fails WindowError {
   claim succeeds == (-32_768 <= black < white <= 32_767)
   claim if succeeds { result.black == black and result.white == white }
+  claim (fails :empty) == (white <= black)
 
   if white <= black { fail :empty }
   if black < -32_768 or white > 32_767 { fail :out_of_range }
@@ -31,6 +32,7 @@ pub fn Window.centered(level: Int, width: Int) -> Window fails WindowError {
   spec below = width / 2
   spec above = width - below
   claim succeeds == (width >= 1 and level - below >= -32_768 and level + above <= 32_767)
+  claim (fails :empty) == (width < 1)
   claim if succeeds {
     result.black == level - below and result.white == level + above
   }

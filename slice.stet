@@ -20,9 +20,12 @@ SliceError is Shown {
 }
 
 pub fn Slice.new(width: Int, height: Int, take values: List<i16>) -> Slice fails SliceError {
-  claim succeeds == (width >= 1 and height >= 1 and values.size == width * height)
-  claim if succeeds {
-    result.width == width and result.height == height and result.values == values
+  claim if width < 1 or height < 1 {
+    fails :empty
+  } else if values.size != width * height {
+    fails :wrong_value_count
+  } else {
+    succeeds and result.width == width and result.height == height and result.values == values
   }
 
   if width < 1 or height < 1 { fail :empty }
@@ -32,6 +35,11 @@ pub fn Slice.new(width: Int, height: Int, take values: List<i16>) -> Slice fails
 
 // Returns none for a pixel that's outside the slice.
 pub fn Slice.get(self, x: Int, y: Int) -> i16? {
+  claim (result is none) == (x < 0 or y < 0 or x >= @width or y >= @height)
+  claim every i, value in @values {
+    if (x, y) == (i % @width, i / @width) { result == value }
+  }
+
   if 0 <= x < @width and 0 <= y < @height { @values[y * @width + x] } else { none }
 }
 
