@@ -96,8 +96,9 @@ The claims are beside the code, and laws.stet has those about real mixes. proofs
 - Each refusal has the error that names its cause.
 
 **Separating**
-- References are accepted exactly when they're in range and pass the test for being too alike. With
-  accepted ones, no reading is within the noise of both a pure material and a mix of the other two.
+- References are refused as too alike exactly when one is within twice the noise of a mix of the
+  other two, so that noise could make them meet. Any others from -8000 to 8000 HU are accepted. With
+  those, no reading is within the noise of both a pure material and a mix of the other two.
 - The SIMD and plain versions give exactly the same flags and maps, and refuse only slices of
   different shapes. Each pixel gets `solve`'s answer. A flagged one has 0 in the bone and dye maps,
   and keeps its high-energy reading.
@@ -125,8 +126,6 @@ The claims are beside the code, and laws.stet has those about real mixes. proofs
 ## What's only tested
 - That shares and dye-free values are within 0.51 of a unit of the exact ones, which is closer than
   the prover can follow the rounding. They're compared with an independent model.
-- That the test for being too alike refuses no more than it should, so that usable references are
-  accepted. Examples check both sides of its limit.
 - That the last rounding of a mean or a deviation is small. It's within 1e-9 on made-up scans.
 - That the built code does what its source says, on real vector instructions and threads.
   test/vectors.sh runs every pair of readings from -1024 to 3071 HU for two calibrations, and

@@ -96,7 +96,7 @@ proof fn blend_is_near_side(
 // Apart from noise, the area between a reading and the side from a to b is c's share of the whole.
 proof fn area_follows_share(
   reading: Reading,
-  noise: i16,
+  noise: Int,
   a: Reading,
   b: Reading,
   c: Reading,
@@ -124,6 +124,30 @@ proof fn scaled_error(factor: Int, error: Int, most: Int) {
   require -most <= error <= most
 
   claim -max(factor, -factor) * most <= factor * error <= max(factor, -factor) * most
+}
+
+// Whether noise could make pure c and some mix of a and b meet, by moving both of them.
+spec fn could_pass_for_a_mix(c: Reading, noise: Int, a: Reading, b: Reading) -> Bool {
+  any parts: (Int, Int, Int) { parts.2 == 0 and reads_as(c, 2 * noise, a, b, c, parts) }
+}
+
+// References are too alike exactly when one material could pass for a mix of the other two.
+pub proof fn just_confusable_references_are_refused(references: References, noise: i16) {
+  require references.is_in_range(), noise >= 1
+
+  spec tissue = references.tissue
+  spec bone = references.bone
+  spec dye = references.dye
+  spec are_confusable = could_pass_for_a_mix(dye, noise, tissue, bone)
+    or could_pass_for_a_mix(tissue, noise, bone, dye)
+    or could_pass_for_a_mix(bone, noise, dye, tissue)
+
+  // `Calibration.new` claims to accept these just when they're separable.
+  claim references.is_separable(noise) != are_confusable
+
+  passing_follows_area(dye, noise, tissue, bone)
+  passing_follows_area(tissue, noise, bone, dye)
+  passing_follows_area(bone, noise, dye, tissue)
 }
 
 // With references that were accepted, no reading fits both a pure material and a mix without it.
