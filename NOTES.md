@@ -1,7 +1,10 @@
 # Notes
 
 ## Open questions about the spec
-None.
+- **Is a half the right limit for "too alike"?** References are refused only when the allowed noise
+  could move a share by 50%. So with the README's references and an allowance of 70 HU, a pixel of
+  bone and tissue can show 49% dye and not be flagged. A lower limit, or one that the caller gives,
+  would rule that out, but would refuse references that are accepted today.
 
 ## Rules that must always hold
 1. Reference materials that are too alike to separate are refused.
@@ -10,7 +13,8 @@ None.
 4. The SIMD and plain versions flag exactly the same pixels.
 5. A real mix of the references is never flagged, as long as its noise is within the allowance.
    A pixel that no such mix explains is always flagged.
-6. Apart from noise, bone shows no dye, and removing the dye leaves bone as it was.
+6. Apart from noise, bone shows no dye, and removing the dye leaves bone as it was. Rounding a
+   reading to whole HU counts as noise.
 7. A flagged pixel is never shown as dye, and never counts toward a measured amount.
 8. Each pixel of a region counts exactly once.
 9. The overlay draws each unflagged pixel's dye as the dye window says, and no other dye.

@@ -59,6 +59,8 @@ fn main() {
 A pixel is **flagged** if no mix of the references comes within `noise` of both of its readings, as
 with air, fat and metal. Two scans can't expose a fourth material that happens to read like a mix.
 References are **too alike** if that much noise could move a material's share by half or more.
+Accepted ones can still show false dye in a single pixel. With those above, bone can show 0.33% dye
+from rounding alone, 14% with 20 HU of noise, and 49% if you allow 70 HU. So measure a region.
 
 ## The demo
     mkdir -p tmp && stet build demo/main.stet -o tmp/demo && tmp/demo
@@ -104,9 +106,13 @@ The claims are beside the code, and laws.stet has those about real mixes. proofs
   and keeps its high-energy reading.
 - A real mix is never flagged while its noise is within the allowance, and a pixel that no mix
   explains is always flagged.
-- Without noise, bone of any density shows no dye, and reads the same with the dye removed.
-- Without noise, any mix gets its own shares and dye-free value, to within 2 units (0.02%, or 2 HU).
-  A noisy pixel that isn't flagged is as close to the exact solution for its readings.
+- A reading that's exactly a mix gets that mix's shares and dye-free value, to within 2 units
+  (0.02%, or 2 HU). One that's exactly tissue and bone shows no dye, and reads the same with the dye
+  removed. Any pixel that isn't flagged is as close to the exact solution for its readings.
+- Few readings are exact, even without noise, since they're rounded to whole HU. Within the
+  allowance, each HU of noise or rounding moves a share by at most 50% / N more, where N is the most
+  `noise` that your references would be accepted with. The dye-free value moves by at most that part
+  of the gap from tissue to bone. For the references above, N is 70, so that's 0.72% for each HU.
 
 **Drawing**
 - A higher value is never darker in the gray view. A window's ends are black and white, and each
@@ -124,8 +130,8 @@ The claims are beside the code, and laws.stet has those about real mixes. proofs
   drawing only reads the maps. The compiler enforces that.
 
 ## What's only tested
-- That shares and dye-free values are within 0.51 of a unit of the exact ones, which is closer than
-  the prover can follow the rounding. They're compared with an independent model.
+- That shares and dye-free values are within 0.51 of a unit of the exact solution, which is closer
+  than the prover can follow the rounding. They're compared with an independent model.
 - That the last rounding of a mean or a deviation is small. It's within 1e-9 on made-up scans.
 - That the built code does what its source says, on real vector instructions and threads.
   test/vectors.sh runs every pair of readings from -1024 to 3071 HU for two calibrations, and

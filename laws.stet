@@ -205,7 +205,7 @@ proof fn far_corner_is_distinct(
   }
 }
 
-// Without noise, a mix of so many parts of tissue, bone and dye is solved for those shares, and
+// A reading that's exactly so many parts of tissue, bone and dye is solved for those shares, and
 // for what it would read with tissue in place of its dye.
 pub proof fn real_mix_gets_its_shares(
   calibration: Calibration,
@@ -220,8 +220,8 @@ pub proof fn real_mix_gets_its_shares(
   require reads_as(reading, 0, tissue, bone, dye, parts)
 
   claim calibration.solve(reading) is some(mix)
-    and is_close(mix.bone, whole * parts.1, total)
-    and is_close(mix.dye, whole * parts.2, total)
+    and is_close(mix.bone, 10_000 * parts.1, total)
+    and is_close(mix.dye, 10_000 * parts.2, total)
     and is_close(mix.without_dye, (parts.0 + parts.2) * tissue.high + parts.1 * bone.high, total)
 
   real_mix_is_never_flagged(calibration, parts, reading)
@@ -241,7 +241,54 @@ pub proof fn real_mix_gets_its_shares(
   }
 }
 
-// Without noise, bone of any density shows no dye, and removing the dye leaves it as it was.
+// Few mixes read exactly, even without noise, since readings are whole numbers. This covers the
+// rest. `limit` is any allowance that the references would be accepted with.
+pub proof fn noisy_mix_stays_near_its_shares(
+  calibration: Calibration,
+  parts: (Int, Int, Int),
+  reading: Reading,
+  error: i16,
+  limit: i16,
+) {
+  spec tissue = calibration.references.tissue
+  spec bone = calibration.references.bone
+  spec dye = calibration.references.dye
+  spec total = parts.0 + parts.1 + parts.2
+
+  require 0 <= error <= calibration.noise, reads_as(reading, error, tissue, bone, dye, parts)
+  require limit >= 1, calibration.references.is_separable(limit)
+
+  spec bone_hu = bone.high - tissue.high
+  claim calibration.solve(reading) is some(mix)
+    and is_near_share(mix.bone, 10_000, parts.1, total, error, limit)
+    and is_near_share(mix.dye, 10_000, parts.2, total, error, limit)
+    and is_near_share(mix.without_dye - tissue.high, bone_hu, parts.1, total, error, limit)
+
+  real_mix_is_never_flagged(calibration, parts, reading)
+  if calibration.solve(reading) is some(mix) {
+    bone_last = (parts.2, parts.0, parts.1)
+    above_tissue = mix.without_dye - tissue.high
+    share_follows_noise(mix.bone, whole, reading, error, limit, dye, tissue, bone, bone_last)
+    share_follows_noise(mix.dye, whole, reading, error, limit, tissue, bone, dye, parts)
+    share_follows_noise(above_tissue, bone_hu, reading, error, limit, dye, tissue, bone, bone_last)
+  }
+}
+
+// Whether a value is less than 2 from some share of `unit` that's within `error / (2 * limit)` of
+// `part / total`.
+spec fn is_near_share(
+  value: Int,
+  unit: Int,
+  part: Int,
+  total: Int,
+  error: Int,
+  limit: Int,
+) -> Bool {
+  slack = total * (4 * limit + max(unit, -unit) * error)
+  -slack < 2 * limit * (value * total - unit * part) < slack
+}
+
+// A reading that's exactly tissue and bone shows no dye, and removing the dye leaves it as it was.
 pub proof fn bone_shows_no_dye(
   calibration: Calibration,
   tissue_parts: Int,

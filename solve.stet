@@ -6,8 +6,8 @@ part of twoenergy
 pub const whole = 10_000
 
 // What a pixel is made of, apart from tissue, and what it would read on the high-energy scan with
-// tissue in place of its dye. Noise can take a share a little below 0 or above `whole`. Cutting
-// that off would bias a region's mean.
+// tissue in place of its dye. Noise can take a share below 0 or above `whole`. Cutting that off
+// would bias a region's mean.
 pub data Mix { bone: i16, dye: i16, without_dye: i16 }
 
 // Returns none if the reading is flagged: no mix of the references is within the noise allowance.

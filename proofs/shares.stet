@@ -47,6 +47,56 @@ proof fn equal_fractions_are_close(value: Int, unit: Int, a: Int, b: Int, c: Int
   claim is_close(value, unit * c, d)
 }
 
+// A value that's close to c's share by area is near its true share.
+proof fn share_follows_noise(
+  value: Int,
+  unit: Int,
+  reading: Reading,
+  error: Int,
+  limit: Int,
+  a: Reading,
+  b: Reading,
+  c: Reading,
+  parts: (Int, Int, Int),
+) {
+  spec total = parts.0 + parts.1 + parts.2
+  spec whole_area = area(a, b, c).abs()
+  spec c_area = inward_area(a, b, c, reading)
+
+  require error >= 0, reads_as(reading, error, a, b, c, parts)
+  require limit >= 1, 2 * limit * distance(a, b) < whole_area
+  require is_close(value, unit * c_area, whole_area)
+
+  claim is_near_share(value, unit, parts.2, total, error, limit)
+
+  area_follows_share(reading, error, a, b, c, parts)
+  drift = total * c_area - parts.2 * whole_area
+  scaled_error(2 * limit, drift, total * error * distance(a, b))
+  scaled_error(total * error, 2 * limit * distance(a, b), whole_area)
+  near_fractions_are_close(value, unit, c_area, whole_area, parts.2, total, error, limit)
+}
+
+proof fn near_fractions_are_close(
+  value: Int,
+  unit: Int,
+  a: Int,
+  b: Int,
+  c: Int,
+  d: Int,
+  error: Int,
+  limit: Int,
+) {
+  require b >= 1, d >= 1, limit >= 1, is_close(value, unit * a, b)
+  require -d * error * b <= 2 * limit * (d * a - c * b) <= d * error * b
+
+  claim is_near_share(value, unit, c, d, error, limit)
+
+  scaled_error(unit, 2 * limit * (d * a - c * b), d * error * b)
+  scaled_error(2 * limit * d, value * b - unit * a, 2 * b - 1)
+  slack = d * (4 * limit + max(unit, -unit) * error)
+  prove -b * slack < b * (2 * limit * (value * d - unit * c)) < b * slack
+}
+
 // A lane does the same floating-point steps as `solve`, and a mix's values are too small to clamp.
 proof fn lane_is_plain(calibration: Calibration, solver: Solver, low: i16, high: i16) {
   spec reading = Reading { low, high }

@@ -98,3 +98,21 @@ test "bone shows no dye, and removing the dye leaves it as it was" (seed: u32) {
     expect calibration.solve(pixel) == expected
   }
 }
+
+test "bone whose readings were rounded shows a trace of dye" {
+  calibration = Calibration(typical, 20)
+
+  // This is 2% bone, which would read 57.2 at the high energy.
+  expect calibration.solve(reading(80, 57)) == Mix { bone: 194, dye: 9, without_dye: 57 }
+  for tenths in 0..=1000 {
+    pixel = reading(50 + (1500 * tenths + 500) / 1000, 40 + (860 * tenths + 500) / 1000)
+    mix = calibration.solve(pixel) else panic("bone is a mix")
+    expect mix.dye.abs() <= 33 and (mix.without_dye - pixel.high).abs() <= 1
+  }
+}
+
+test "the worst noise that's allowed shows as dye in bone, and isn't flagged" {
+  (noise, dye) = each((20, 1409), (70, 4931))
+  mix = Calibration(typical, i16(noise)).solve(reading(800 + noise, 470 - noise))
+  expect mix?.dye == i16(dye)
+}
