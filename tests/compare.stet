@@ -23,6 +23,8 @@ pub fn with_plain(seed: Int, width: Size, height: Size) {
   for _ in 0..4 {
     compare_measurements(maps, low, any_region(edit rng, width, height))
   }
+
+  compare_measurements(maps, low, far_region(edit rng, width, height))
 }
 
 fn compare_views(maps: Maps, window: Window, dye_window: Window) {
@@ -126,6 +128,25 @@ fn any_region(edit rng: Rng, width: Size, height: Size) -> Region {
     else => :mask(any_mask(edit rng, width * height))
   }
 }
+
+// A shape that's placed anywhere in 32 bits, and reaches to about one of the slice's pixels if it
+// can.
+fn far_region(edit rng: Rng, width: Size, height: Size) -> Region {
+  (x, y) = (far_coordinate(edit rng), far_coordinate(edit rng))
+  (across, down) = (F64(rng.below(width) - x), F64(rng.below(height) - y))
+  if rng.chance(0.5) {
+    return :circle(Circle { x, y, radius: extent(across.hypot(down)) })
+  }
+
+  :rectangle(Rectangle { left: x, top: y, width: extent(across), height: extent(down) })
+}
+
+fn far_coordinate(edit rng: Rng) -> i32 {
+  reach = 1 << [16, 31][rng.below(2)]
+  i32([-reach, reach - 1, rng.between(-reach, reach - 1)][rng.below(3)])
+}
+
+fn extent(length: F64) -> i32 { i32(length.to_int_clamped(-(1 << 31), (1 << 31) - 1)) }
 
 fn any_mask(edit rng: Rng, count: Size) -> List<Bool> {
   var mask = List<Bool>()

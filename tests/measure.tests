@@ -43,6 +43,7 @@ test "the largest shapes overflow nothing" {
   expect maps.measure(rectangle(most, most, most, most)) fails :no_pixels
   expect maps.measure(:circle(Circle { x: 0, y: -most, radius: most })).pixels == 1
   expect maps.measure(:circle(Circle { x: -most - 1, y: 0, radius: -most - 1 })) fails :no_pixels
+  expect maps.measure(:circle(Circle { x: -most - 1, y: -most - 1, radius: most })) fails :no_pixels
 }
 
 test "a long row of extreme values is measured exactly" {

@@ -53,7 +53,7 @@ fn positions(region: Region, slice: Slice) -> List<Int> {
     (x, y) = (i % slice.width, i / slice.width)
     is_in = match region {
       :rectangle(r) => 0 <= x - r.left < r.width and 0 <= y - r.top < r.height
-      :circle(c) => c.radius >= 0 and (x - c.x).pow(2) + (y - c.y).pow(2) <= Int(c.radius).pow(2)
+      :circle(c) => c.radius >= 0 and square(x - c.x) + square(y - c.y) <= square(c.radius)
       :mask(mask) => mask[i]
     }
 
@@ -62,6 +62,9 @@ fn positions(region: Region, slice: Slice) -> List<Int> {
 
   found
 }
+
+// For a center that's far away, two of these add up to more than an Int holds.
+fn square(length: i128) -> i128 { length * length }
 
 fn statistics(slice: Slice, selected: [Int], unit: F64) -> Statistics {
   var sum: i128 = 0, squares: i128 = 0, least = Int.max_value(), most = Int.min_value()
