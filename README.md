@@ -136,7 +136,8 @@ The claims are beside the code, and laws.stet has those about real mixes. proofs
 - That the built code does what its source says, on real vector instructions and threads.
   test/vectors.sh runs every pair of readings from -1024 to 3071 HU for two calibrations, and
   compares made-up scans of many shapes with the plain versions in tests/plain.stet. It does that
-  with and without AVX-512, and on one core, three and all of them.
+  with and without AVX-512, and on one core, three and all of them. It also calls from several
+  threads at once, and from a canceled task, which the proofs leave out.
 - That a new program with an empty cache can add the package, and be released with any of its calls
   even if it forbids panics. test/new_user.sh and test/no_panic.sh release the example above, and
   test/every_call.sh releases all of the calls together. slow/each_call.sh releases each one alone.

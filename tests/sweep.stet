@@ -1,5 +1,7 @@
 // Runs every pair of readings on the standard CT scale through the package, as one 4096 x 4096
 // slice, and a sample of all the others. It panics at the first answer that isn't the plain one.
+import parallel
+import tasks
 import twoenergy { Calibration, Maps, Reading, Rectangle, References, Slice, Window }
 import ./compare
 
@@ -20,6 +22,12 @@ fn main() {
   for seed in 0..12 { compare.with_plain(seed, 301 + 47 * seed, 777) }
   compare.with_plain(1, 1, 300_001)
   compare.with_plain(2, 300_001, 1)
+
+  // Callers on several threads at once share the threads that the package uses.
+  parallel.each_index(8, seed => compare.with_plain(seed, 301, 257))
+
+  // The proofs assume that nothing is canceled. A canceled task mustn't get half of an answer.
+  tasks.limit_waits(0s, () => compare.with_plain(3, 512, 512))
 }
 
 fn references(tissue: (i16, i16), bone: (i16, i16), dye: (i16, i16)) -> References {
