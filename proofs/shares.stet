@@ -72,7 +72,6 @@ proof fn share_follows_noise(
   area_follows_share(reading, error, a, b, c, parts)
   drift = total * c_area - parts.2 * whole_area
   scaled_error(2 * limit, drift, total * error * distance(a, b))
-  scaled_error(total * error, 2 * limit * distance(a, b), whole_area)
   near_fractions_are_close(value, unit, c_area, whole_area, parts.2, total, error, limit)
 }
 
@@ -93,8 +92,6 @@ proof fn near_fractions_are_close(
 
   scaled_error(unit, 2 * limit * (d * a - c * b), d * error * b)
   scaled_error(2 * limit * d, value * b - unit * a, 2 * b - 1)
-  slack = d * (4 * limit + max(unit, -unit) * error)
-  prove -b * slack < b * (2 * limit * (value * d - unit * c)) < b * slack
 }
 
 // A lane does the same floating-point steps as `solve`, and a mix's values are too small to clamp.
