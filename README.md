@@ -98,9 +98,9 @@ The claims are beside the code, and laws.stet has those about real mixes. proofs
 - Each refusal has the error that names its cause.
 
 **Separating**
-- References are refused as too alike exactly when one is within twice the noise of a mix of the
-  other two, so that noise could make them meet. Any others from -8000 to 8000 HU are accepted. With
-  those, no reading is within the noise of both a pure material and a mix of the other two.
+- References from -8000 to 8000 HU, with a `noise` of at least 1, are refused exactly when one is
+  within twice the noise of a mix of the other two, so that noise could make them meet. With
+  accepted ones, no reading is within the noise of both a pure material and a mix of the other two.
 - The SIMD and plain versions give exactly the same flags and maps, and refuse only slices of
   different shapes. Each pixel gets `solve`'s answer. A flagged one has 0 in the bone and dye maps,
   and keeps its high-energy reading.
