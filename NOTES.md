@@ -1,30 +1,35 @@
 # Notes
 
 ## Open questions about the spec
-- **Is a half the right limit for "too alike"?** References are refused only when the allowed noise
-  could move a share by 50%. So with the README's references and an allowance of 70 HU, a pixel of
-  bone and tissue can show 49% dye and not be flagged. A lower limit, or one that the caller gives,
-  would rule that out, but would refuse references that are accepted today.
+None.
 
 ## Rules that must always hold
 1. Reference materials that are too alike to separate are refused.
 2. Changing the display contrast never changes a measurement.
 3. A higher value never appears darker in the gray view.
-4. The SIMD and plain versions flag exactly the same pixels.
+4. The SIMD and plain versions flag exactly the same pixels. They give exactly the same smoothed maps
+   too, on any number of cores.
 5. A real mix of the references is never flagged, as long as its noise is within the allowance.
    A pixel that no such mix explains is always flagged.
 6. Apart from noise, bone shows no dye, and removing the dye leaves bone as it was. Rounding a
-   reading to whole HU counts as noise.
+   reading to whole HU counts as noise. In smoothed maps, bone takes the mean of its partners, so it
+   can show dye that a partner has, and no other.
 7. A flagged pixel is never shown as dye, and never counts toward a measured amount.
 8. Each pixel of a region counts exactly once.
 9. The overlay draws each unflagged pixel's dye as the dye window says, and no other dye.
 10. A new program with nothing cached can add the package without an error, and can be released with
     any of its calls, even if it forbids panics.
+11. Smoothing never changes a flag, and a flagged pixel never affects another pixel's values.
+12. Nothing crosses an edge. Each smoothed value lies between the least and the most of its partners'
+    unsmoothed values, so a pixel whose partners have no dye gets none.
+13. A radius of 0 gives exactly the unsmoothed maps.
 
 ## Other rules
 - There are three references: tissue, bone and dye. Fat, air and metal are none of the three, and
   are flagged. So is dye or bone that is stronger than its reference.
 - One noise allowance decides both which references are refused and which pixels are flagged.
+- References are too alike only when the allowed noise could move a share by a half. Accepted ones
+  can show false dye in a pixel, and the README's warning about that is enough.
 - Dye is removed from the high-energy scan.
 - The maps' fields are public, for callers to read.
 - A reference must be within -8000 to 8000 HU, so that flags are exact in 32-bit lanes. A pixel can
@@ -40,3 +45,11 @@
 - A region that reaches past the edge measures the pixels that are on the slice, and one with no
   such pixel is refused. A region that's all flagged has counts and no amounts.
 - A standard deviation divides by the number of pixels, and not by one less.
+- Smoothing takes a radius from 0 to 8 pixels, and an edge limit of 0 HU or more, with no upper
+  bound. An error says which is wrong, and names the radius if both are.
+- An unflagged pixel's partners are the unflagged pixels of the slice, itself included, that are in
+  measuring's circle of that radius around it, and read within the limit of it on each scan. What
+  lies between two pixels doesn't matter.
+- Each smoothed value is the mean of the partners' values in the unsmoothed map, rounded to the
+  nearest unit, with a half going away from zero. A flagged pixel keeps its unsmoothed values.
+- Smoothed maps are drawn and measured like any others.
