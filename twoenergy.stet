@@ -11,4 +11,5 @@ import parallel
 import cpu/simd512
 
 part calibration, solve, slice, block, maps, vector, gray, overlay, region, lanes, measure, laws
+part smooth
 part proofs/flags, proofs/refusal, proofs/shares, proofs/regions, proofs/totals

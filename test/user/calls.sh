@@ -11,7 +11,7 @@ must not panic
 
 import scans/twoenergy {
   Calibration, CalibrationError, Circle, Maps, Reading, Rectangle, References, RegionError, Slice,
-  SliceError, Window, WindowError,
+  SliceError, Smoothing, SmoothingError, Window, WindowError,
 }
 
 const references = References {

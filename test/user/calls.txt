@@ -3,9 +3,11 @@ Calibration.new(references, value)
 Slice.new(number, number, values)
 Window.new(number, number + 1)
 Window.centered(number, number)
+Smoothing.new(number, number)
 calibration(value).solve(Reading { low: value, high: value })
 calibration(value).separate(slice(values), slice(values))
 calibration(value).separate_plain(slice(values), slice(values))
+calibration(value).separate_smoothed_plain(slice(values), slice(values), Smoothing(number, number))
 window(value).gray(value)
 slice(values).get(number, number)
 slice(values).gray_view(window(value))
@@ -19,4 +21,5 @@ maps(values).measure(:mask(mask))
 CalibrationError.all.map(error => "{error}")
 RegionError.all.map(error => "{error}")
 SliceError.all.map(error => "{error}")
+SmoothingError.all.map(error => "{error}")
 WindowError.all.map(error => "{error}")
