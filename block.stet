@@ -18,23 +18,26 @@ const lookahead = 1024
 // Some of a block's pixels. Bit k is set for the pixel at `start + k`.
 data Block { start: Size, bits: u32 }
 
-// Proofs read a list as if it went on past its end with zeros, as a block does.
+// Proofs read a list as if it went on past its ends with zeros, as a block does.
 spec fn value_at(values: [i16], i: Int) -> i16 {
   if 0 <= i < values.size { values[i] } else { 0 }
 }
 
 spec fn is_set(bools: [Bool], i: Int) -> Bool { 0 <= i < bools.size and bools[i] }
 
-// The block at `start`, with zeros in place of anything past the end.
-inline fn row_at(values: [i16], start: Size) -> [i16; block_size] {
+// The block at `start`, with zeros in place of anything past either end.
+inline fn row_at(values: [i16], start: Int) -> [i16; block_size] {
   claim every k in 0..block_size { result[k] == value_at(values, start + k) }
 
   var row = [i16(0); block_size]
-  if start <= values.size - block_size {
+  if 0 <= start <= values.size - block_size {
     for k in 0..block_size { row[k] = values[start + k] }
   } else {
     var padded = [i16(0); block_size]
-    for i in start..values.size { padded[i - start] = values[i] }
+    for i in max(start, 0)..min(start, values.size - block_size) + block_size {
+      padded[i - start] = values[i]
+    }
+
     row = padded
   }
 

@@ -35,7 +35,16 @@ pub fn Smoothing.new(radius: Int, edge_limit: Int) -> Smoothing fails SmoothingE
   Smoothing { radius, edge_limit }
 }
 
-// Separates two aligned slices and smooths their maps, a pixel at a time.
+// Separates two aligned slices and smooths their maps, with SIMD.
+pub fn Calibration.separate_smoothed(self, low: Slice, high: Slice, smoothing: Smoothing) -> Maps
+    fails SliceError {
+  claim terminates
+
+  maps = @separate(low, high)
+  Smoother { smoothing, low: low.values, high: high.values, maps }.smooth_in_bands().into_maps(low)
+}
+
+// Gives the same answers as `separate_smoothed`, a pixel at a time.
 pub fn Calibration.separate_smoothed_plain(
   self,
   low: Slice,

@@ -11,5 +11,5 @@ import parallel
 import cpu/simd512
 
 part calibration, solve, slice, block, maps, vector, gray, overlay, region, lanes, measure, laws
-part smooth
+part smooth, smooth_lanes
 part proofs/flags, proofs/refusal, proofs/shares, proofs/regions, proofs/totals

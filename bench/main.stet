@@ -1,6 +1,6 @@
 // Times each step on one slice of the usual size.
 import random
-import twoenergy { Calibration, Circle, Reading, References, Slice, Window }
+import twoenergy { Calibration, Circle, Reading, References, Slice, Smoothing, Window }
 import extra/timing
 
 const side = 512
@@ -27,6 +27,17 @@ fn main() {
   report = timing.run((edit bench) => {
     bench.time("separate_plain", calibrations, calibration => calibration.separate_plain(low, high))
     bench.time("separate", calibrations, calibration => calibration.separate(low, high))
+    for radius in [1, 3, 8] {
+      smoothing = Smoothing(radius, 60)
+      bench.time("separate_smoothed, radius {radius}", calibrations, calibration => {
+        calibration.separate_smoothed(low, high, smoothing)
+      })
+    }
+
+    bench.time("separate_smoothed_plain, radius 3", calibrations, calibration => {
+      calibration.separate_smoothed_plain(low, high, Smoothing(3, 60))
+    })
+
     bench.time("gray_view", windows, window => low.gray_view(window))
     bench.time("dye_overlay", windows, window => maps.dye_overlay(window, dye_window))
     bench.time("measure", circles, circle => maps.measure(:circle(circle)))

@@ -1,7 +1,7 @@
 // Makes up a scan, and panics unless the package gives the plain versions' answers on it.
 import random { Rng }
 import twoenergy {
-  Calibration, Circle, Maps, Reading, Rectangle, References, Region, Slice, Window,
+  Calibration, Circle, Maps, Reading, Rectangle, References, Region, Slice, Smoothing, Window,
 }
 import ./plain
 
@@ -25,6 +25,35 @@ pub fn with_plain(seed: Int, width: Size, height: Size) {
   }
 
   compare_measurements(maps, low, far_region(edit rng, width, height))
+
+  smoothed = compare_smoothing(calibration, low, high, any_smoothing(edit rng, calibration))
+  compare_views(
+    smoothed,
+    any_window(edit rng, smoothed.without_dye),
+    any_window(edit rng, smoothed.dye),
+  )
+  compare_measurements(smoothed, smoothed.dye, any_region(edit rng, width, height))
+}
+
+// Returns the smoothed maps.
+fn compare_smoothing(
+  calibration: Calibration,
+  low: Slice,
+  high: Slice,
+  smoothing: Smoothing,
+) -> Maps {
+  before = calibration.separate(low, high)
+  after = calibration.separate_smoothed(low, high, smoothing)
+  if after != calibration.separate_smoothed_plain(low, high, smoothing) {
+    panic("the smoothed maps differ")
+  }
+
+  if after.flags != before.flags { panic("smoothing changed a flag") }
+  if plain.smooth(before, low, high, smoothing) != [after.bone, after.dye, after.without_dye] {
+    panic("a smoothed value is wrong")
+  }
+
+  after
 }
 
 fn compare_views(maps: Maps, window: Window, dye_window: Window) {
@@ -62,6 +91,11 @@ fn any_calibration(edit rng: Rng) -> Calibration {
     calibration = Calibration(references, noise) catch _ { continue }
     return calibration
   }
+}
+
+fn any_smoothing(edit rng: Rng, calibration: Calibration) -> Smoothing {
+  reach = [2, Int(calibration.noise), 4 * calibration.noise, 24_000, 1 << 40][rng.below(5)]
+  Smoothing(rng.between(0, 8), rng.between(0, reach))
 }
 
 fn any_reading(edit rng: Rng, reach: Int) -> Reading {

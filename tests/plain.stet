@@ -1,7 +1,45 @@
-// Draws and measures a pixel at a time. The package has to give exactly these answers.
+// Smooths, draws and measures a pixel at a time. The package has to give exactly these answers.
 import twoenergy {
-  Amounts, ColorImage, GrayImage, Maps, Measurement, Region, Slice, Statistics, Window,
+  Amounts, ColorImage, GrayImage, Maps, Measurement, Region, Slice, Smoothing, Statistics, Window,
 }
+
+// The smoothed maps of bone, dye and the view without dye, from the scans and their unsmoothed
+// maps.
+pub fn smooth(maps: Maps, low: Slice, high: Slice, smoothing: Smoothing) -> List<Slice> {
+  sources = [maps.bone.values, maps.dye.values, maps.without_dye.values]
+  var smoothed = copy sources
+  for i, is_flagged in maps.flags {
+    if is_flagged { continue }
+
+    partners = circle_around(i, smoothing.radius, low).filter(j => {
+      not maps.flags[j] and max(gap(low, i, j), gap(high, i, j)) <= smoothing.edge_limit
+    })
+
+    // A half is exact in a float, and `round` takes it away from zero.
+    for n, source in sources {
+      mean = F64(partners.sum(j => Int(source[j]))) / F64(partners.size)
+      smoothed[n][i] = i16(mean.round().to_int() else panic("a pixel is its own partner"))
+    }
+  }
+
+  smoothed.map(values => Slice(low.width, low.height, values))
+}
+
+fn circle_around(i: Int, radius: Int, slice: Slice) -> List<Int> {
+  (center_x, center_y) = (i % slice.width, i / slice.width)
+  var found = List<Int>()
+  for y in max(center_y - radius, 0)..min(center_y + radius + 1, slice.height) {
+    for x in max(center_x - radius, 0)..min(center_x + radius + 1, slice.width) {
+      if square(x - center_x) + square(y - center_y) <= square(radius) {
+        found.push(y * slice.width + x)
+      }
+    }
+  }
+
+  found
+}
+
+fn gap(scan: Slice, i: Int, j: Int) -> Int { (Int(scan.values[i]) - scan.values[j]).abs() }
 
 pub fn gray_view(slice: Slice, window: Window) -> GrayImage {
   pixels = slice.values.map(value => window.gray(value))

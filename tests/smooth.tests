@@ -19,8 +19,11 @@ fn smoothed(pair: (Slice, Slice), radius: Int, edge_limit: Int) -> Maps {
   smoothed_with(Calibration(typical, 20), pair, Smoothing(radius, edge_limit))
 }
 
+// Both versions have to give these maps.
 fn smoothed_with(calibration: Calibration, pair: (Slice, Slice), smoothing: Smoothing) -> Maps {
-  calibration.separate_smoothed_plain(pair.0, pair.1, smoothing)
+  maps = calibration.separate_smoothed(pair.0, pair.1, smoothing)
+  expect maps == calibration.separate_smoothed_plain(pair.0, pair.1, smoothing)
+  maps
 }
 
 test "partners are in the circle and on the slice" {
@@ -68,6 +71,11 @@ test "a partner's partner doesn't count" {
   expect smoothed(column, each(2, 8), 40).dye.values == [200, 400, 600]
 }
 
+test "the end of one row isn't beside the start of the next" {
+  pair = scans(4, List.filled_by(8, i => if i == 3 { (110, 61) } else { (50, 40) }))
+  expect smoothed(pair, 1, 60).dye.values == [0, 0, 150, 200, 0, 0, 0, 200]
+}
+
 test "a half is rounded away from zero" {
   row = scans(2, [(50, 40), (50, 41)])
   before = unsmoothed(row)
@@ -96,6 +104,7 @@ test "a limit of 0 gives the unsmoothed maps" {
 test "smoothing refuses slices of different shapes" {
   (low, high) = (Slice(2, 3, List.filled(6, 50)), Slice(3, 2, List.filled(6, 40)))
   (calibration, smoothing) = (Calibration(typical, 20), Smoothing(each(0, 3), 20))
+  expect calibration.separate_smoothed(low, high, smoothing) fails :different_shapes
   expect calibration.separate_smoothed_plain(low, high, smoothing) fails :different_shapes
 }
 

@@ -7,6 +7,7 @@ Smoothing.new(number, number)
 calibration(value).solve(Reading { low: value, high: value })
 calibration(value).separate(slice(values), slice(values))
 calibration(value).separate_plain(slice(values), slice(values))
+calibration(value).separate_smoothed(slice(values), slice(values), Smoothing(number, number))
 calibration(value).separate_smoothed_plain(slice(values), slice(values), Smoothing(number, number))
 window(value).gray(value)
 slice(values).get(number, number)
