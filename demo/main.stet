@@ -1,7 +1,8 @@
 // Scans a made-up test object at two energies, and measures what each of its rods is made of.
-// It saves the views as PNG files in tmp/views.
+// Then it smooths a noisier scan, to bring out a faint lesion. It saves the views as PNG files in
+// tmp/views.
 import io
-import twoenergy { Calibration, Maps, Region, Slice, Statistics, Window }
+import twoenergy { Calibration, Maps, Region, Slice, Smoothing, Statistics, Window }
 import ./phantom
 import ./png_file
 
@@ -16,15 +17,15 @@ fn main() {
   for rod in phantom.rods { print_row(rod.name, cells(rod.middle(), low, high, maps)) }
 
   save_views(low, high, maps)
+  show_smoothing()
   Console.print("The pictures are in tmp/views.")
 }
 
+// The contrast for HU, and that for shares. Starting at 8% keeps most of the noise out of sight.
+fn windows() -> (Window, Window) { (Window.centered(300, 1100), Window(800, 7000)) }
+
 fn save_views(low: Slice, high: Slice, maps: Maps) {
-  window = Window.centered(300, 1100)
-
-  // Starting at 8% keeps most of the noise out of sight.
-  shares = Window(800, 7000)
-
+  (window, shares) = windows()
   io.make_folders("tmp/views")
   io.save("tmp/views/low.png", png_file.of_gray(low.gray_view(window)))
   io.save("tmp/views/high.png", png_file.of_gray(high.gray_view(window)))
@@ -32,6 +33,28 @@ fn save_views(low: Slice, high: Slice, maps: Maps) {
   io.save("tmp/views/bone.png", png_file.of_gray(maps.bone.gray_view(shares)))
   io.save("tmp/views/dye.png", png_file.of_gray(maps.dye.gray_view(shares)))
   io.save("tmp/views/overlay.png", png_file.of_color(maps.dye_overlay(window, shares)))
+}
+
+fn show_smoothing() {
+  (low, high) = phantom.noisy_scan(1)
+  calibration = Calibration(phantom.references, 60)
+  smoothing = Smoothing(3, calibration.noise)
+
+  Console.print("")
+  print_row(phantom.lesion.name, ["dye %", "deviation"])
+  show_lesion("unsmoothed", calibration.separate(low, high))
+  show_lesion("smoothed", calibration.separate_smoothed(low, high, smoothing))
+}
+
+fn show_lesion(name: Str, maps: Maps) {
+  amounts = maps.measure(phantom.lesion.middle()).amounts else panic("the lesion is a mix")
+  print_row(name, [amounts.dye_percent.mean.to_fixed(1), amounts.dye_percent.deviation.to_fixed(1)])
+
+  (window, shares) = windows()
+  without_dye = maps.without_dye.gray_view(window)
+  overlay = maps.dye_overlay(window, shares)
+  io.save("tmp/views/noisy_{name}_without_dye.png", png_file.of_gray(without_dye))
+  io.save("tmp/views/noisy_{name}_overlay.png", png_file.of_color(overlay))
 }
 
 fn cells(region: Region, low: Slice, high: Slice, maps: Maps) -> List<Text> {

@@ -11,9 +11,6 @@ pub const references = References {
   dye: Reading { low: 1050, high: 390 },
 }
 
-// The standard deviation of the scanner's noise, in HU.
-const noise = 5.0
-
 const air = Reading { low: -1000, high: -1000 }
 
 pub data Rod { name: Text, place: Circle, reading: Reading }
@@ -39,6 +36,9 @@ pub const rods: List<Rod> = [
   rod("metal", 384, 336, 9, Reading { low: 3071, high: 3071 }),
 ]
 
+// Only the noisy scan has this.
+pub const lesion = rod("lesion, dye 12%", 256, 100, 12, mix(0, 12))
+
 fn rod(name: Str, x: i32, y: i32, radius: i32, reading: Reading) -> Rod {
   Rod { name, place: Circle { x, y, radius }, reading }
 }
@@ -51,13 +51,19 @@ fn mix(bone_percent: Int, dye_percent: Int) -> Reading {
 }
 
 // Returns the low-energy slice and the high-energy one.
-pub fn scan(seed: Int) -> (Slice, Slice) {
+pub fn scan(seed: Int) -> (Slice, Slice) { scan_of(rods, 5.0, seed) }
+
+// A scan with a scanner's usual noise, and a faint lesion that's hard to see in it.
+pub fn noisy_scan(seed: Int) -> (Slice, Slice) { scan_of(rods + [lesion], 15.0, seed) }
+
+// `deviation` is the standard deviation of the scanner's noise, in HU.
+fn scan_of(contents: [Rod], deviation: F64, seed: Int) -> (Slice, Slice) {
   var rng = random.new(seed), low = List<i16>(), high = List<i16>()
   for y in 0..side {
     for x in 0..side {
-      (true_low, true_high) = true_reading(F64(x), F64(y))
-      low.push(with_noise(true_low, edit rng))
-      high.push(with_noise(true_high, edit rng))
+      (true_low, true_high) = true_reading(contents, F64(x), F64(y))
+      low.push(with_noise(true_low, deviation, edit rng))
+      high.push(with_noise(true_high, deviation, edit rng))
     }
   }
 
@@ -65,11 +71,11 @@ pub fn scan(seed: Int) -> (Slice, Slice) {
 }
 
 // A pixel on an edge reads between the materials on its two sides, as in a real scan.
-fn true_reading(x: F64, y: F64) -> (F64, F64) {
+fn true_reading(contents: [Rod], x: F64, y: F64) -> (F64, F64) {
   (across, down) = ((x - 256.0) / 240.0, (y - 256.0) / 195.0)
   depth_in_body = 210.0 * (1.0 - (across * across + down * down).sqrt())
   var reading = cover((F64(air.low), F64(air.high)), references.tissue, depth_in_body)
-  for Rod { place, reading: inside, .. } in rods {
+  for Rod { place, reading: inside, .. } in contents {
     (dx, dy) = (x - F64(place.x), y - F64(place.y))
     reading = cover(reading, inside, F64(place.radius) - (dx * dx + dy * dy).sqrt())
   }
@@ -84,6 +90,6 @@ fn cover(under: (F64, F64), over: Reading, depth: F64) -> (F64, F64) {
 }
 
 // A scanner's scale ends at -1024 and 3071.
-fn with_noise(value: F64, edit rng: random.Rng) -> i16 {
-  i16((value + noise * rng.normal()).round().to_int_clamped(-1024, 3071))
+fn with_noise(value: F64, deviation: F64, edit rng: random.Rng) -> i16 {
+  i16((value + deviation * rng.normal()).round().to_int_clamped(-1024, 3071))
 }

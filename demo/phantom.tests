@@ -1,4 +1,4 @@
-import twoenergy { Calibration }
+import twoenergy { Calibration, Maps, Smoothing, Statistics }
 
 test "every rod measures as what it was made of" {
   set_time_limit(120s)
@@ -28,4 +28,24 @@ test "every rod measures as what it was made of" {
   }
 
   for foreign in rods[made_of.size..] { expect maps.measure(foreign.middle()).amounts is none }
+}
+
+fn dye_in(place: Rod, maps: Maps) -> Statistics {
+  (maps.measure(place.middle()).amounts else panic("{place.name} is a mix")).dye_percent
+}
+
+test "smoothing brings the lesion out of the noise, and keeps the vessel's dye off its plaque" {
+  set_time_limit(120s)
+  (low, high) = noisy_scan(7)
+  calibration = Calibration(references, 60)
+  before = dye_in(lesion, calibration.separate(low, high))
+  expect before.mean.is_near(12.0, 2.0) and before.deviation > 6.0
+
+  maps = calibration.separate_smoothed(low, high, Smoothing(3, 60))
+  after = dye_in(lesion, maps)
+  expect after.mean.is_near(12.0, 2.0) and after.deviation < 2.0
+
+  (plaque, channel) = (rods[9], rods[10])
+  expect dye_in(plaque, maps).mean.is_near(0.0, 1.0)
+  expect dye_in(channel, maps).mean.is_near(60.0, 3.0)
 }
