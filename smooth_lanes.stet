@@ -68,6 +68,7 @@ inline fn put_means(
   unsmoothed: [i16; block_size],
 ) {
   require out.size <= block_size
+  proved require are_sums(sums, counts, max_offsets)
 
   for k in 0..out.size {
     out[k] = if counts[k] == 0 { unsmoothed[k] } else { rounded_mean(sums[k], counts[k]) }
@@ -82,8 +83,24 @@ data PartnerSums {
   without_dye: [i32; block_size] = [0; block_size],
 }
 
+// Whether each lane could be the sum of its count of 16-bit values, of which there are at most
+// `most`.
+spec fn are_sums(sums: [i32; block_size], counts: [i32; block_size], most: Int) -> Bool {
+  every k in 0..block_size {
+    0 <= counts[k] <= most and -32_768 * counts[k] <= sums[k] <= 32_767 * counts[k]
+  }
+}
+
+spec fn PartnerSums.fits(self, most: Int) -> Bool {
+  are_sums(@bone, @counts, most)
+    and are_sums(@dye, @counts, most)
+    and are_sums(@without_dye, @counts, most)
+}
+
 inline fn Smoother.add_up_partners(self, offsets: [Offset], start: Size) -> PartnerSums {
   require offsets.size <= max_offsets, start < @low.size
+
+  claim result.fits(max_offsets)
 
   var sums = PartnerSums {}
   unflagged = unflagged_at(@maps.flags, start)
@@ -94,7 +111,9 @@ inline fn Smoother.add_up_partners(self, offsets: [Offset], start: Size) -> Part
 
   // No two readings are further apart than this.
   limit = u16(min(@smoothing.edge_limit, 65_535))
-  for offset in offsets {
+  for n, offset in offsets {
+    invariant sums.fits(n)
+
     at = start + offset.down * @maps.bone.width + offset.across
     candidates = unflagged & unflagged_at(@maps.flags, at) & margins.allow(offset.across)
     if candidates == 0 { continue }
@@ -136,7 +155,7 @@ inline fn Margins.allow(self, across: Step) -> u32 {
 
 // The pixels of the block at `start` that are on the slice and aren't flagged.
 inline fn unflagged_at(flags: [Bool], start: Int) -> u32 {
-  if 0 <= start <= flags.size - block_size { return masks.bitmask_x32(k => not flags[start + k]) }
+  if 0 <= start <= flags.size - block_size { return ~bits_at(flags, start) }
 
   var bits: u32 = 0
   for i in max(start, 0)..min(start, flags.size - block_size) + block_size {
