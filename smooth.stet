@@ -52,41 +52,140 @@ pub fn Calibration.separate_smoothed_plain(
   smoothing: Smoothing,
 ) -> Maps fails SliceError {
   claim terminates
+  claim if are_aligned(low, high) { succeeds } else { fails :different_shapes }
+  claim if succeeds {
+    smoothing.gives(result, @separate_plain(low, high), low, high)
+  }
 
   maps = @separate_plain(low, high)
   Smoother { smoothing, low: low.values, high: high.values, maps }.smooth_each().into_maps(low)
+}
+
+// Whether `after` is what smoothing makes of `before`, which is the maps of the two scans.
+spec fn Smoothing.gives(self, after: Maps, before: Maps, low: Slice, high: Slice) -> Bool {
+  rule = PartnerRule {
+    smoothing: self,
+    width: low.width,
+    low: low.values,
+    high: high.values,
+    flags: before.flags,
+  }
+
+  are_aligned(after.bone, low) and after.flags == before.flags and every i in 0..low.values.size {
+    after.bone.values[i] == rule.smoothed(before.bone.values, i)
+      and after.dye.values[i] == rule.smoothed(before.dye.values, i)
+      and after.without_dye.values[i] == rule.smoothed(before.without_dye.values, i)
+  }
+}
+
+// All that decides which pixels are partners. This is the model that smoothing is proved against.
+spec data PartnerRule {
+  smoothing: Smoothing,
+  width: Int,
+  low: List<i16>,
+  high: List<i16>,
+  flags: List<Bool>,
+}
+
+spec fn PartnerRule.smoothed(self, values: [i16], i: Int) -> Int {
+  found = values_at(values, @partners(i, @flags.size))
+  if found.is_empty() { value_at(values, i) } else { nearest(found.sum(), found.size) }
+}
+
+// Each of pixel i's partners before position `end`, once. A flagged pixel has none.
+spec fn PartnerRule.partners(self, i: Int, end: Int) -> List<Int> {
+  range_list(0, end).filter(j => @is_in_circle(i, j) and @are_alike(i, j))
+}
+
+spec fn PartnerRule.is_in_circle(self, i: Int, j: Int) -> Bool {
+  circle = Region.circle(Circle { x: 0, y: 0, radius: i32(@smoothing.radius) })
+  @width >= 1 and circle.has_point(j % @width - i % @width, j / @width - i / @width, @width)
+}
+
+spec fn PartnerRule.are_alike(self, i: Int, j: Int) -> Bool {
+  limit = @smoothing.edge_limit
+  is_unflagged(@flags, i)
+    and is_unflagged(@flags, j)
+    and -limit <= value_at(@low, i) - value_at(@low, j) <= limit
+    and -limit <= value_at(@high, i) - value_at(@high, j) <= limit
+}
+
+spec fn is_unflagged(flags: [Bool], i: Int) -> Bool { 0 <= i < flags.size and not flags[i] }
+
+// The nearest whole number to `sum / count`. A half goes away from zero.
+spec fn nearest(sum: Int, count: Int) -> Int {
+  require count >= 1
+
+  claim if sum >= 0 {
+    -count < 2 * (result * count - sum) <= count
+  } else {
+    -count <= 2 * (result * count - sum) < count
+  }
+
+  if sum >= 0 { (2 * sum + count) / (2 * count) } else { -((count - 2 * sum) / (2 * count)) }
 }
 
 // What smoothing reads: the two scans, and their unsmoothed maps.
 type Smoother { smoothing: Smoothing, low: [i16], high: [i16], maps: Maps }
   where low.size == maps.flags.size and high.size == maps.flags.size
 
+spec fn Smoother.rule(self) -> PartnerRule {
+  PartnerRule {
+    smoothing: @smoothing,
+    width: @maps.bone.width,
+    low: @low,
+    high: @high,
+    flags: @maps.flags,
+  }
+}
+
+spec fn Smoother.gives(self, i: Int, bone: i16, dye: i16, without_dye: i16) -> Bool {
+  bone == @rule().smoothed(@maps.bone.values, i)
+    and dye == @rule().smoothed(@maps.dye.values, i)
+    and without_dye == @rule().smoothed(@maps.without_dye.values, i)
+}
+
 // The way from one pixel to another.
 data Offset { across: Step, down: Step }
 
 type Step = Int where -max_radius <= it <= max_radius
 
-// Every circle fits in a square with this side.
-const square_side = 2 * max_radius + 1
-const max_offsets = square_side * square_side
+// Every circle fits in a square of this many pixels.
+const max_offsets = (2 * max_radius + 1) * (2 * max_radius + 1)
 
 // The way from the circle's center to each of its pixels, row by row.
-fn Smoothing.offsets(self) -> List<Offset> {
+fn Smoother.offsets(self) -> List<Offset> {
+  spec rule = @rule()
   claim result.size <= max_offsets
+  claim rule.is_covered_by(result)
 
+  radius = @smoothing.radius
   var offsets = List<Offset>()
-  for n in 0..max_offsets {
-    (across, down) = (n % square_side - max_radius, n / square_side - max_radius)
-    if across * across + down * down <= @radius * @radius { offsets.push(Offset { across, down }) }
+  proof search_starts(rule)
+  for down in -max_radius..max_radius + 1 {
+    invariant rule.is_searched(offsets, -max_radius, down)
+
+    for across in -max_radius..max_radius + 1 {
+      invariant rule.is_searched(offsets, across, down)
+
+      proof search_steps_across(rule, offsets, Offset { across, down })
+      if across * across + down * down <= radius * radius { offsets.push(Offset { across, down }) }
+    }
+
+    proof search_steps_down(rule, offsets, down)
   }
 
+  proof search_ends(rule, offsets)
   offsets
 }
 
 fn Smoother.smooth_each(self) -> Columns {
-  claim result.has_size(@low.size)
+  claim result.has_size(@low.size) and result.flags == @maps.flags
+  claim every i in 0..@low.size {
+    @gives(i, result.bone[i], result.dye[i], result.without_dye[i])
+  }
 
-  offsets = @smoothing.offsets()
+  offsets = @offsets()
   var out = Columns { bone: [], dye: [], without_dye: [], flags: @maps.flags }
   for i in 0..@low.size {
     partners = @find_partners(i, offsets)
@@ -103,10 +202,13 @@ fn Smoother.find_partners(self, i: Size, offsets: [Offset]) -> List<Int> {
   require i < @low.size
 
   claim result.size <= offsets.size and every j in result { 0 <= j < @low.size }
+  claim result == @rule().found(i, offsets)
 
   width = @maps.bone.width
   var partners = List<Int>()
-  for offset in offsets {
+  for n, offset in offsets {
+    invariant partners == @rule().found(i, offsets[..n])
+
     j = i + offset.down * width + offset.across
     is_on_slice = 0 <= i % width + offset.across < width and 0 <= j < @low.size
     if is_on_slice and @are_alike(i, j) { partners.push(j) }
@@ -128,6 +230,13 @@ fn smoothed_value(values: [i16], i: Size, partners: [Int]) -> i16 {
   require i < values.size, partners.size <= max_offsets
   require every j in partners { 0 <= j < values.size }
 
+  claim result
+    == if partners.is_empty() {
+      Int(values[i])
+    } else {
+      nearest(values_at(values, partners).sum(), partners.size)
+    }
+
   if partners.is_empty() { return values[i] }
 
   var sum = 0
@@ -139,6 +248,8 @@ fn smoothed_value(values: [i16], i: Size, partners: [Int]) -> i16 {
 // The mean of `count` 16-bit values, to the nearest unit. A half goes away from zero.
 inline fn rounded_mean(sum: i32, count: i32) -> i16 {
   require 1 <= count <= max_offsets, -32_768 * count <= sum <= 32_767 * count
+
+  claim result == nearest(sum, count)
 
   i16((2 * sum + sum.sign() * count) / (2 * count))
 }

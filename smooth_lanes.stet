@@ -6,7 +6,7 @@ part of twoenergy
 fn Smoother.smooth_in_bands(self) -> Columns {
   claim result.has_size(@low.size)
 
-  offsets = @smoothing.offsets()
+  offsets = @offsets()
   var bone = List.filled(@low.size, i16(0)), dye = List.filled(@low.size, i16(0))
   var without_dye = List.filled(@low.size, i16(0))
   parallel.each_index(@low.size.ceil_div(band_size), n => {

@@ -12,4 +12,4 @@ import cpu/simd512
 
 part calibration, solve, slice, block, maps, vector, gray, overlay, region, lanes, measure, laws
 part smooth, smooth_lanes
-part proofs/flags, proofs/refusal, proofs/shares, proofs/regions, proofs/totals
+part proofs/flags, proofs/refusal, proofs/shares, proofs/regions, proofs/totals, proofs/partners
