@@ -39,6 +39,11 @@ pub fn Smoothing.new(radius: Int, edge_limit: Int) -> Smoothing fails SmoothingE
 pub fn Calibration.separate_smoothed(self, low: Slice, high: Slice, smoothing: Smoothing) -> Maps
     fails SliceError {
   claim terminates
+  claim same as Calibration.separate_smoothed_plain
+  claim if are_aligned(low, high) { succeeds } else { fails :different_shapes }
+  claim if succeeds {
+    smoothing.gives(result, @separate_plain(low, high), low, high)
+  }
 
   maps = @separate(low, high)
   Smoother { smoothing, low: low.values, high: high.values, maps }.smooth_in_bands().into_maps(low)

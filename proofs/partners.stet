@@ -4,6 +4,8 @@ part of twoenergy
 
 // The partners of pixel i that some offsets lead to.
 spec fn PartnerRule.found(self, i: Int, offsets: [Offset]) -> List<Int> {
+  claim is_unflagged(@flags, i) or result.is_empty()
+
   last = offsets.last() else return []
   @found(i, offsets[..offsets.size - 1]) + if @reaches(i, last) { [@moved(i, last)] } else { [] }
 }
