@@ -68,14 +68,7 @@ pub fn Calibration.separate_smoothed_plain(
 
 // Whether `after` is what smoothing makes of `before`, which is the maps of the two scans.
 spec fn Smoothing.gives(self, after: Maps, before: Maps, low: Slice, high: Slice) -> Bool {
-  rule = PartnerRule {
-    smoothing: self,
-    width: low.width,
-    low: low.values,
-    high: high.values,
-    flags: before.flags,
-  }
-
+  rule = @rule(low, high, before)
   are_aligned(after.bone, low) and after.flags == before.flags and every i in 0..low.values.size {
     after.bone.values[i] == rule.smoothed(before.bone.values, i)
       and after.dye.values[i] == rule.smoothed(before.dye.values, i)
@@ -90,6 +83,16 @@ spec data PartnerRule {
   low: List<i16>,
   high: List<i16>,
   flags: List<Bool>,
+}
+
+spec fn Smoothing.rule(self, low: Slice, high: Slice, before: Maps) -> PartnerRule {
+  PartnerRule {
+    smoothing: self,
+    width: low.width,
+    low: low.values,
+    high: high.values,
+    flags: before.flags,
+  }
 }
 
 spec fn PartnerRule.smoothed(self, values: [i16], i: Int) -> Int {

@@ -162,3 +162,14 @@ proof fn no_partners_between(rule: PartnerRule, i: Int, from: Int, to: Int) {
 
   if from < to { no_partners_between(rule, i, from, to - 1) }
 }
+
+proof fn pixel_is_its_own_partner(rule: PartnerRule, i: Int, end: Int) {
+  require rule.width >= 1, is_unflagged(rule.flags, i), i < end
+  decreases end
+
+  claim rule.partners(i, end).has(i)
+
+  prove rule.is_in_circle(i, i)
+
+  if i < end - 1 { pixel_is_its_own_partner(rule, i, end - 1) }
+}
