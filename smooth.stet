@@ -171,9 +171,8 @@ fn Smoother.offsets(self) -> List<Offset> {
   var offsets = List<Offset>()
   proof search_starts(rule)
   for down in -max_radius..max_radius + 1 {
-    invariant rule.is_searched(offsets, -max_radius, down)
-
     for across in -max_radius..max_radius + 1 {
+      // For every pixel, the offsets so far lead to just its partners that come before this one.
       invariant rule.is_searched(offsets, across, down)
 
       proof search_steps_across(rule, offsets, Offset { across, down })
@@ -214,9 +213,7 @@ fn Smoother.find_partners(self, i: Size, offsets: [Offset]) -> List<Int> {
 
   width = @maps.bone.width
   var partners = List<Int>()
-  for n, offset in offsets {
-    invariant partners == @rule().found(i, offsets[..n])
-
+  for offset in offsets {
     j = i + offset.down * width + offset.across
     is_on_slice = 0 <= i % width + offset.across < width and 0 <= j < @low.size
     if is_on_slice and @are_alike(i, j) { partners.push(j) }

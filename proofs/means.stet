@@ -6,16 +6,12 @@ proof fn mean_is_among(values: [i16]) {
   require not values.is_empty()
 
   claim is_among(nearest(values.sum(), values.size), values)
-
-  mean_is_between(values, least_of(values), most_of(values))
 }
 
 proof fn mean_is_between(values: [i16], least: Int, most: Int) {
   require not values.is_empty(), every value in values { least <= value <= most }
 
   claim least <= nearest(values.sum(), values.size) <= most
-
-  prove least * values.size <= values.sum() <= most * values.size
 }
 
 proof fn equal_partners_change_nothing(rule: PartnerRule, values: [i16], i: Int) {

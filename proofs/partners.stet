@@ -45,13 +45,6 @@ proof fn search_starts(rule: PartnerRule) {
     prove every j in 0..rule.cut(i, -max_radius, -max_radius) { not rule.is_in_circle(i, j) } by {
       circle_is_in_square(rule, i, j, -max_radius - 1)
     }
-
-    no_partners_between(
-      rule,
-      i,
-      min(0, rule.cut(i, -max_radius, -max_radius)),
-      rule.cut(i, -max_radius, -max_radius),
-    )
   }
 }
 
@@ -81,13 +74,9 @@ proof fn next_partner(rule: PartnerRule, i: Int, next: Offset) {
       + if rule.has(next) and rule.reaches(i, next) { [j] } else { [] }
 
   (x, y) = (i % rule.width + next.across, i / rule.width + next.down)
-  if 0 <= x < rule.width {
-    prove rule.cut(i, next.across, next.down) == j
-      and rule.cut(i, next.across + 1, next.down) == j + 1
-    if j >= 0 {
-      position_splits(j, x, y, rule.width)
-      prove rule.is_in_circle(i, j) == rule.has(next)
-    }
+  if 0 <= x < rule.width and j >= 0 {
+    position_splits(j, x, y, rule.width)
+    prove rule.is_in_circle(i, j) == rule.has(next)
   }
 }
 
@@ -168,8 +157,6 @@ proof fn pixel_is_its_own_partner(rule: PartnerRule, i: Int, end: Int) {
   decreases end
 
   claim rule.partners(i, end).has(i)
-
-  prove rule.is_in_circle(i, i)
 
   if i < end - 1 { pixel_is_its_own_partner(rule, i, end - 1) }
 }
