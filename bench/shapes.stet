@@ -1,6 +1,8 @@
 // Times slices that are unlike a study: tiny, thin or huge, and with no air to skip.
 import random
-import twoenergy { Calibration, Circle, Reading, Rectangle, References, Region, Slice, Window }
+import twoenergy {
+  Calibration, Circle, Reading, Rectangle, References, Region, Slice, Smoothing, Window,
+}
 import extra/timing
 
 fn noisy(width: Size, height: Size, seed: Int, least: Int, most: Int) -> Slice {
@@ -27,6 +29,10 @@ fn main() {
     mask: Region = :mask(List.filled_by(width * height, i => i % 2 == 0))
     report = timing.run((edit bench) => {
       bench.time("separate", calibrations, calibration => calibration.separate(low, high))
+      bench.time("smoothed", calibrations, calibration => {
+        calibration.separate_smoothed(low, high, Smoothing(3, 60))
+      })
+
       bench.time("gray_view", windows, window => low.gray_view(window))
       bench.time("dye_overlay", windows, window => maps.dye_overlay(window, dye_window))
       bench.time("circle", circles, circle => maps.measure(:circle(circle)))
