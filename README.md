@@ -4,15 +4,15 @@ Bone and contrast dye can look equally bright on one X-ray scan, but they fade d
 higher energy. This Stet package takes two aligned slices and reference readings for tissue, bone
 and dye. It solves each pixel for its mix with SIMD, flags the pixels that no mix explains, and
 gives you material maps, a view with the dye removed, a dye overlay and measurements of regions.
-It's made for teaching, and not for diagnosis.
+It can smooth the noise out of the maps too. It's made for teaching, and not for diagnosis.
 
 ## Use it
 Add this folder with `stet add DIR scans/twoenergy`. With nothing cached, that takes about 30 seconds
 on four cores (90 seconds of processor time), because Stet proves that no call panics. Your program
-can say `must not panic` too, and then its first release takes about 20 seconds.
+can say `must not panic` too, and then its first release takes about 25 seconds.
 
 ```stet
-import scans/twoenergy { Calibration, Circle, Reading, References, Slice, Window }
+import scans/twoenergy { Calibration, Circle, Reading, References, Slice, Smoothing, Window }
 
 fn main() {
   // What each pure material reads at the low and the high energy, in Hounsfield units (HU).
@@ -43,6 +43,12 @@ fn main() {
   if measured.amounts is some(amounts) {
     Console.print("{amounts.dye_percent.mean}% dye")  // 30% dye
   }
+
+  // Two noisy pixels of tissue, beside dye. This smooths with a radius of 3 and a limit of 20 HU.
+  noisy_low = Slice(3, 1, [42, 58, 350])
+  noisy_high = Slice(3, 1, [44, 36, 145])
+  smoothed = calibration.separate_smoothed(noisy_low, noisy_high, Smoothing(3, 20))
+  Console.print("{smoothed.dye.values}")  // [0, 0, 3000]
 }
 ```
 
@@ -50,6 +56,8 @@ fn main() {
 |-|-|
 | `Calibration(references, noise)` | Checked references. Each counts as 100%, so give the densest bone and the strongest dye that you expect. About four standard deviations is a good `noise`. |
 | `calibration.separate(low, high)` | `bone` and `dye` in hundredths of a percent, `without_dye` in HU on the high-energy scan, and `flags`. `separate_plain` does the same without SIMD, and `solve` does one pixel. |
+| `Smoothing(radius, edge_limit)` | A checked radius of 0 to 8 pixels, and an edge limit of 0 HU or more. |
+| `calibration.separate_smoothed(low, high, smoothing)` | Smoothed maps, which you draw and measure like any others. `separate_smoothed_plain` does the same without SIMD. |
 | `Window(black, white)`, `Window.centered(level, width)` | A display contrast, in the units of what it shows. |
 | `slice.gray_view(window)` | A byte for each pixel of a scan or a map. |
 | `maps.dye_overlay(window, dye_window)` | RGBA bytes: orange dye over the view without it, and flagged pixels in blue. |
@@ -62,6 +70,22 @@ References are **too alike** if that much noise could move a material's share by
 Accepted ones can still show false dye in a single pixel. With those above, bone can show 0.33% dye
 from rounding alone, 14% with 20 HU of noise, and 49% if you allow 70 HU. So measure a region.
 
+## Smoothing
+Separating magnifies noise. With the references above, a deviation of 15 HU in the scans becomes
+41 HU in the view with the dye removed. `Smoothing(3, 60)` brings that under 10 HU.
+
+Each unflagged pixel takes the mean of its **partners**. Those are the unflagged pixels, itself
+included, that are within the radius of it, and read within the edge limit of it on both scans. The
+flags don't change, and a flagged pixel keeps its values.
+
+- **Start with the noise allowance as the edge limit.** A lower one keeps fainter edges, and more
+  noise.
+- **In smoothed maps, bone can show dye that a partner has, and no other.** An edge is only kept
+  between pixels that differ by more than the limit. 20% bone and 30% dye are 67 HU apart, so a limit
+  of 67 blends them where they meet, in all three maps. With noise, a lower one blends them in part.
+- **Smoothing lowers a measured deviation,** so measure noise in unsmoothed maps.
+- **It dims a faint spot that's smaller than the circle,** since the tissue around it is in its mean.
+
 ## The demo
     mkdir -p tmp && stet build demo/main.stet -o tmp/demo && tmp/demo
 
@@ -69,9 +93,14 @@ It scans a made-up oval with rods of bone and dye, a narrowed vessel, fat and me
 each rod measures, and saves six pictures in tmp/views. Compare low.png, where the two rows of rods
 look the same, with overlay.png.
 
+Then it adds a faint lesion of 12% dye near the top, and scans again with a deviation of 15 HU and an
+allowance of 60. It prints the lesion's mean dye and deviation, unsmoothed and smoothed, and saves the
+overlay and the dye-free view of each. Compare noisy_unsmoothed_overlay.png with
+noisy_smoothed_overlay.png.
+
 ## Speed
-Separating, drawing and measuring share a large slice among the machine's cores, and give the same
-answers on any number of them. Set `STET_CORES` to use fewer.
+Separating, smoothing, drawing and measuring share a large slice among the machine's cores, and give
+the same answers on any number of them. Set `STET_CORES` to use fewer.
 
 bench/study.stet times a viewer's session with 300 pairs of 512 x 512 slices. It separates them all
 5 times, and draws and measures them all at 20 contrasts. These are its typical times for a slice, on
@@ -87,17 +116,27 @@ The session peaks at 838 MiB, of which 300 are its scans and 525 are their maps,
 bench/main.stet also times `separate_plain`, which takes over 3 ms, and bench/shapes.stet times tiny,
 thin and huge slices.
 
+These are bench/main.stet's times for `separate_smoothed` on one 512 x 512 pair with no air to skip,
+on an AMD EPYC. They include separating. The plain version takes about 80 ms at radius 3.
+
+| | Radius 1 | Radius 3 | Radius 8 |
+|-|-|-|-|
+| Four cores, AVX-512 | 1.0 ms | 1.2 ms | 3.3 ms |
+| Four cores, AVX2 | 1.2 ms | 2.2 ms | 9.3 ms |
+| One core, AVX-512 | 3.4 ms | 4.4 ms | 13 ms |
+
 ## What's proved
-The claims are beside the code, and laws.stet has those about real mixes. proofs/ has their lemmas.
+The claims are beside the code. laws.stet has those about real mixes, and smooth_laws.stet those about
+smoothed maps. proofs/ has their lemmas.
 
 **Every call**
-- No call panics, and separating, drawing and measuring always end. Running out of memory isn't
-  covered. No rule is left to a check at run time, apart from refusing bad input.
-- A slice or a window is accepted exactly when its numbers are valid, and keeps those numbers.
+- No call panics, and separating, smoothing, drawing and measuring always end. Running out of memory
+  isn't covered. No rule is left to a check at run time, apart from refusing bad input.
+- A slice, a window or a smoothing is accepted exactly when its numbers are valid, and keeps them.
   `slice.get` gives each pixel's value, and none for any place that's outside the slice.
 - Each refusal has the error that names its cause.
 
-**Separating**
+**Separating, without smoothing**
 - References from -8000 to 8000 HU, with a `noise` of at least 1, are refused exactly when one is
   within twice the noise of a mix of the other two, so that noise could make them meet. With
   accepted ones, no reading is within the noise of both a pure material and a mix of the other two.
@@ -113,6 +152,16 @@ The claims are beside the code, and laws.stet has those about real mixes. proofs
   allowance, each HU of noise or rounding moves a share by at most 50% / N more, where N is the most
   `noise` that your references would be accepted with. The dye-free value moves by at most that part
   of the gap from tissue to bone. For the references above, N is 70, so that's 0.72% for each HU.
+
+**Smoothing**
+- The SIMD and plain versions give exactly the same maps, and refuse only slices of different shapes.
+- An unflagged pixel is its own partner, and each of its values is the exact mean of its partners'
+  unsmoothed ones, rounded to the nearest unit, with a half going away from zero. The circle is the
+  one that measuring uses.
+- No flag changes, and a flagged pixel keeps its values. What it reads affects no other pixel.
+- Each smoothed value is between the least and the most of its partners' unsmoothed values. A pixel
+  gets no dye if its partners have none, or if all the dye reads more than the edge limit away from it.
+- A radius of 0, or a limit of 0, gives exactly the unsmoothed maps.
 
 **Drawing**
 - A higher value is never darker in the gray view. A window's ends are black and white, and each
@@ -133,6 +182,8 @@ The claims are beside the code, and laws.stet has those about real mixes. proofs
 - That shares and dye-free values are within 0.51 of a unit of the exact solution, which is closer
   than the prover can follow the rounding. They're compared with an independent model.
 - That the last rounding of a mean or a deviation is small. It's within 1e-9 on made-up scans.
+- How much noise smoothing removes. With `Smoothing(3, 60)`, under 0.5% of tissue with a deviation of
+  15 HU shows over 8% dye, where over 10% of it did before.
 - That the built code does what its source says, on real vector instructions and threads.
   test/vectors.sh runs every pair of readings from -1024 to 3071 HU for two calibrations, and
   compares made-up scans of many shapes with the plain versions in tests/plain.stet. It does that

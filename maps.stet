@@ -2,8 +2,8 @@
 
 part of twoenergy
 
-// The `Mix` of every pixel. A flagged pixel has no bone and no dye, and `without_dye` keeps what
-// the high-energy scan read there.
+// The `Mix` of every pixel, which may be smoothed. A flagged pixel has no bone and no dye, and
+// `without_dye` keeps what the high-energy scan read there.
 pub type Maps {
   pub readonly bone: Slice,
   pub readonly dye: Slice,

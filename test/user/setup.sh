@@ -32,7 +32,7 @@ release_prints() {
 release_example() {
   printf '%s\n' "$@" > src/main.stet
   sed -n '/^```stet$/,/^```$/p' "$package/README.md" | grep -v '^```' >> src/main.stet
-  release_prints '[false, false, true]' '[237, 127, 0]' '12 bytes of RGBA' '30% dye'
+  release_prints '[false, false, true]' '[237, 127, 0]' '12 bytes of RGBA' '30% dye' '[0, 0, 3000]'
 }
 
 empty_cache
