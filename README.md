@@ -7,9 +7,9 @@ gives you material maps, a view with the dye removed, a dye overlay and measurem
 It can smooth the noise out of the maps too. It's made for teaching, and not for diagnosis.
 
 ## Use it
-Add this folder with `stet add DIR scans/twoenergy`. With nothing cached, that takes about 30 seconds
-on four cores (90 seconds of processor time), because Stet proves that no call panics. Your program
-can say `must not panic` too, and then its first release takes about 25 seconds.
+Add this folder with `stet add DIR scans/twoenergy`. With nothing cached, that takes about 45 seconds
+on four cores (150 seconds of processor time), because Stet proves that no call panics. Your program
+can say `must not panic` too, and then its first release takes about 30 seconds.
 
 ```stet
 import scans/twoenergy { Calibration, Circle, Reading, References, Slice, Smoothing, Window }
@@ -121,9 +121,9 @@ on an AMD EPYC. They include separating. The plain version takes about 80 ms at 
 
 | | Radius 1 | Radius 3 | Radius 8 |
 |-|-|-|-|
-| Four cores, AVX-512 | 1.0 ms | 1.2 ms | 3.3 ms |
-| Four cores, AVX2 | 1.2 ms | 2.2 ms | 9.3 ms |
-| One core, AVX-512 | 3.4 ms | 4.4 ms | 13 ms |
+| Four cores, AVX-512 | 0.7 ms | 1.1 ms | 3.3 ms |
+| Four cores, AVX2 | 0.9 ms | 2.1 ms | 9.7 ms |
+| One core, AVX-512 | 2.2 ms | 3.4 ms | 12 ms |
 
 ## What's proved
 The claims are beside the code. laws.stet has those about real mixes, and smooth_laws.stet those about
@@ -192,5 +192,5 @@ smoothed maps. proofs/ has their lemmas.
 - That a new program with an empty cache can add the package, and be released with any of its calls
   even if it forbids panics. test/new_user.sh and test/no_panic.sh release the example above, and
   test/every_call.sh releases all of the calls together. slow/each_call.sh releases each one alone.
-  That takes five minutes, so run it by hand after you change a proof.
+  That takes eight minutes, so run it by hand after you change a proof.
 - The demo. Nothing is proved about it or the benchmarks.

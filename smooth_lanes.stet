@@ -26,7 +26,7 @@ fn Smoother.smooth_in_bands(self) -> Columns {
 }
 
 // Fills a band of each map, which starts at position `from`.
-simd fn Smoother.smooth_band(
+fn Smoother.smooth_band(
   self,
   offsets: [Offset],
   from: Size,
@@ -41,8 +41,6 @@ simd fn Smoother.smooth_band(
   claim if rule.is_covered_by(offsets) {
     every i in 0..bones.size { @gives(from + i, bones[i], dyes[i], without_dyes[i]) }
   }
-
-  simd512.enable()
 
   for n in 0..bones.size.ceil_div(block_size) {
     invariant if rule.is_covered_by(offsets) {
@@ -113,12 +111,22 @@ spec fn PartnerSums.lane_is_of(self, k: masks.Lane32, maps: Maps, positions: [In
     and @without_dye[k] == values_at(maps.without_dye.values, positions).sum()
 }
 
-inline fn Smoother.add_up_partners(self, offsets: [Offset], start: Size) -> PartnerSums {
+simd fn Smoother.add_up_partners(self, offsets: [Offset], start: Size) -> PartnerSums {
   require offsets.size <= max_offsets, start < @low.size
 
+  // This is `fits`, written out. A program that adds the package would keep a guard on each mean if
+  // this claim called that, or if this function were `inline`.
+  claim every k in 0..block_size {
+    0 <= result.counts[k] <= max_offsets
+      and -32_768 * result.counts[k] <= result.bone[k] <= 32_767 * result.counts[k]
+      and -32_768 * result.counts[k] <= result.dye[k] <= 32_767 * result.counts[k]
+      and -32_768 * result.counts[k] <= result.without_dye[k] <= 32_767 * result.counts[k]
+  }
+
   spec rule = @rule()
-  claim result.fits(max_offsets)
   claim every k in 0..block_size { result.lane_is_of(k, @maps, rule.found(start + k, offsets)) }
+
+  simd512.enable()
 
   var sums = PartnerSums {}
   unflagged = unflagged_at(@maps.flags, start)
