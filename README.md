@@ -9,7 +9,7 @@ It can smooth the noise out of the maps too. It's made for teaching, and not for
 ## Use it
 Add this folder with `stet add DIR scans/twoenergy`. With nothing cached, that takes about 45 seconds
 on four cores (150 seconds of processor time), because Stet proves that no call panics. Your program
-can say `must not panic` too, and then its first release takes about 30 seconds.
+can say `must not panic` too, and then its first release takes about 25 seconds.
 
 ```stet
 import scans/twoenergy { Calibration, Circle, Reading, References, Slice, Smoothing, Window }
