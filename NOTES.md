@@ -1,7 +1,13 @@
 # Notes
 
 ## Open questions about the spec
-None.
+The ticket for the dye's color refuses only numbers outside 0 to 255. Two kinds of color would break
+a rule below, so they're refused too.
+- **Should dye be allowed in blue?** Flagged pixels are blue, so metal and fat would look like dye
+  (rule 7). Hues between 195 and 255 degrees are refused, which is about 30 on each side of the flags'
+  hue. That width was judged by eye. To allow them, the flags would need another color.
+- **Should dye be allowed in gray, black or white?** Even solid dye would vanish over the same gray,
+  and bone could look just like dye (rule 9). Only exact grays are refused.
 
 ## Rules that must always hold
 1. Reference materials that are too alike to separate are refused.
@@ -23,6 +29,8 @@ None.
 12. Nothing crosses an edge. Each smoothed value lies between the least and the most of its partners'
     unsmoothed values, so a pixel whose partners have no dye gets none.
 13. A radius of 0 gives exactly the unsmoothed maps.
+14. Choosing the dye's color never changes a map or a measurement.
+15. Choosing orange, (255, 130, 0), gives exactly the picture that giving no color does.
 
 ## Other rules
 - There are three references: tissue, bone and dye. Fat, air and metal are none of the three, and
@@ -40,8 +48,10 @@ None.
   with the dye removed.
 - A window's white is above its black, and both are 16-bit numbers. An odd width has its extra unit
   above the level.
-- Orange follows the dye window alone. If that window's black is below 0, a pixel with no dye is
-  tinted too.
+- The dye's color goes from clear to solid by the dye window alone. If that window's black is below 0,
+  a pixel with no dye is tinted too.
+- A color's red, green and blue are each from 0 to 255. An error names the first that isn't, even if
+  the color is also gray or blue.
 - A region that reaches past the edge measures the pixels that are on the slice, and one with no
   such pixel is refused. A region that's all flagged has counts and no amounts.
 - A standard deviation divides by the number of pixels, and not by one less.
