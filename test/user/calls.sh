@@ -10,8 +10,8 @@ release_calls() {
 must not panic
 
 import scans/twoenergy {
-  Calibration, CalibrationError, Circle, Maps, Reading, Rectangle, References, RegionError, Slice,
-  SliceError, Smoothing, SmoothingError, Window, WindowError,
+  Calibration, CalibrationError, Circle, DyeColor, DyeColorError, Maps, Reading, Rectangle,
+  References, RegionError, Slice, SliceError, Smoothing, SmoothingError, Window, WindowError,
 }
 
 const references = References {

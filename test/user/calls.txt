@@ -4,6 +4,7 @@ Slice.new(number, number, values)
 Window.new(number, number + 1)
 Window.centered(number, number)
 Smoothing.new(number, number)
+DyeColor.new(number, number, number - 1)
 calibration(value).solve(Reading { low: value, high: value })
 calibration(value).separate(slice(values), slice(values))
 calibration(value).separate_plain(slice(values), slice(values))
@@ -20,6 +21,7 @@ maps(values).measure(:rectangle(rectangle))
 maps(values).measure(:circle(circle))
 maps(values).measure(:mask(mask))
 CalibrationError.all.map(error => "{error}")
+DyeColorError.all.map(error => "{error}")
 RegionError.all.map(error => "{error}")
 SliceError.all.map(error => "{error}")
 SmoothingError.all.map(error => "{error}")
