@@ -5,10 +5,17 @@ part of twoenergy
 // Red, green, blue and alpha for each pixel, row by row from the top left, as a canvas takes them.
 pub data ColorImage { width: Size, height: Size, pixels: List<u8> }
 
-// Draws the dye in orange, over the view with the dye removed. `window` sets that view's contrast,
-// and `dye_window` the shares of dye over which the orange goes from clear to solid. Flagged pixels
+// Draws the dye in a color, over the view with the dye removed. `window` sets that view's contrast,
+// and `dye_window` the shares of dye over which the color goes from clear to solid. Flagged pixels
 // are tinted blue.
-pub fn Maps.dye_overlay(self, window: Window, dye_window: Window) -> ColorImage {
+pub fn Maps.dye_overlay(
+  self,
+  window: Window,
+  dye_window: Window,
+  color: DyeColor = orange,
+) -> ColorImage {
+  spec tint = (Int(color.red), Int(color.green), Int(color.blue))
+
   claim terminates
   claim result.width == @dye.width and result.height == @dye.height
   claim result.pixels.size == 4 * @flags.size
@@ -17,18 +24,20 @@ pub fn Maps.dye_overlay(self, window: Window, dye_window: Window) -> ColorImage 
     if is_flagged {
       is_tinted(result.pixels, i, gray, (30, 70, 200), 80)
     } else {
-      is_tinted(result.pixels, i, gray, (255, 130, 0), dye_window.gray(@dye.values[i]))
+      is_tinted(result.pixels, i, gray, tint, dye_window.gray(@dye.values[i]))
     }
   }
 
-  // A flagged pixel is more blue than red, so it can't be taken for dye.
+  // A flagged pixel is more blue than red.
   claim every i, is_flagged in @flags {
     if is_flagged { result.pixels[4 * i + 2] > result.pixels[4 * i] }
   }
 
-  // Any other is more red than blue by just its dye's shade, so no dye is hidden or made up.
+  // In orange, any other is more red than blue by just its dye's shade.
   claim every i, is_flagged in @flags {
-    is_flagged or result.pixels[4 * i] - result.pixels[4 * i + 2] == dye_window.gray(@dye.values[i])
+    if color == orange and not is_flagged {
+      result.pixels[4 * i] - result.pixels[4 * i + 2] == dye_window.gray(@dye.values[i])
+    }
   }
 
   // Where there's no dye to show, it's the gray view.
@@ -40,7 +49,8 @@ pub fn Maps.dye_overlay(self, window: Window, dye_window: Window) -> ColorImage 
     }
   }
 
-  (ramp, dye_ramp) = (Ramp(window), Ramp(dye_window))
+  dye_color = Color { red: color.red, green: color.green, blue: color.blue }
+  palette = Palette { ramp: Ramp(window), dye_ramp: Ramp(dye_window), dye_color }
   var pixels = air_pixels(@flags.size)
   parallel.each_index(@dye.band_count(), n => {
     draw_over_air(
@@ -48,8 +58,7 @@ pub fn Maps.dye_overlay(self, window: Window, dye_window: Window) -> ColorImage 
       @without_dye.values.chunk_up_to(n, band_size),
       @dye.values.chunk_up_to(n, band_size),
       @flags.chunk_up_to(n, band_size),
-      ramp,
-      dye_ramp,
+      palette,
     )
   })
 
@@ -107,15 +116,14 @@ simd fn draw_over_air(
   values: [i16],
   dyes: [i16],
   flags: [Bool],
-  ramp: Ramp,
-  dye_ramp: Ramp,
+  palette: Palette,
 ) {
   require values.size == flags.size, dyes.size == flags.size, pixels.size == 4 * flags.size
 
   spec was_air = is_all_air(old pixels)
   claim if was_air {
     every i in 0..flags.size {
-      has_color(pixels, i, overlay_color(ramp.gray(values[i]), dye_ramp.gray(dyes[i]), flags[i]))
+      has_color(pixels, i, palette.color(values[i], dyes[i], flags[i]))
     }
   }
 
@@ -124,7 +132,7 @@ simd fn draw_over_air(
   for n in 0..flags.size / block_size {
     invariant if was_air {
       every i in 0..n * block_size {
-        has_color(pixels, i, overlay_color(ramp.gray(values[i]), dye_ramp.gray(dyes[i]), flags[i]))
+        has_color(pixels, i, palette.color(values[i], dyes[i], flags[i]))
       }
     }
 
@@ -143,23 +151,21 @@ simd fn draw_over_air(
     }
 
     flagged = masks.bitmask_x32(k => flags[at + k])
-    if flagged == every_bit and ramp.is_all_black(values, at) { continue }
+    if flagged == every_bit and palette.ramp.is_all_black(values, at) { continue }
 
     // Most other blocks need no blending, because they have no dye to show.
     edit block = pixels.chunk(n, 4 * block_size)
-    if flagged == 0 and dye_ramp.is_all_black(dyes, at) {
-      block.copy_from(rgba(k => Color.gray(ramp.gray(values[at + k]))))
+    if flagged == 0 and palette.dye_ramp.is_all_black(dyes, at) {
+      block.copy_from(rgba(k => Color.gray(palette.ramp.gray(values[at + k]))))
     } else {
-      block.copy_from(rgba(k => {
-        overlay_color(ramp.gray(values[at + k]), dye_ramp.gray(dyes[at + k]), flags[at + k])
-      }))
+      block.copy_from(rgba(k => palette.color(values[at + k], dyes[at + k], flags[at + k])))
     }
   }
 
   for i in flags.size / block_size * block_size..flags.size {
     invariant if was_air {
       every j in 0..i {
-        has_color(pixels, j, overlay_color(ramp.gray(values[j]), dye_ramp.gray(dyes[j]), flags[j]))
+        has_color(pixels, j, palette.color(values[j], dyes[j], flags[j]))
       }
     }
 
@@ -167,7 +173,7 @@ simd fn draw_over_air(
       every j in i..flags.size { pixels[4 * j + 3] == 255 }
     }
 
-    color = overlay_color(ramp.gray(values[i]), dye_ramp.gray(dyes[i]), flags[i])
+    color = palette.color(values[i], dyes[i], flags[i])
     pixels[4 * i] = u8(color.red)
     pixels[4 * i + 1] = u8(color.green)
     pixels[4 * i + 2] = u8(color.blue)
@@ -210,20 +216,25 @@ data Color { red: Shade, green: Shade, blue: Shade }
 
 inline fn Color.gray(shade: Shade) -> Color { Color { red: shade, green: shade, blue: shade } }
 
-const dye_color = Color { red: 255, green: 130, blue: 0 }
 const flag_color = Color { red: 30, green: 70, blue: 200 }
 const flag_opacity: Shade = 80
-const air_color = overlay_color(0, 0, true)
+const air_color = Color { red: 9, green: 22, blue: 63 }  // The flag's color over black.
 
-inline fn overlay_color(gray: Shade, dye_opacity: Shade, is_flagged: Bool) -> Color {
+// What a caller chose, in the form that 16-bit lanes need.
+data Palette { ramp: Ramp, dye_ramp: Ramp, dye_color: Color }
+
+inline fn Palette.color(self, value: i16, dye: i16, is_flagged: Bool) -> Color {
+  (gray, dye_opacity) = (@ramp.gray(value), @dye_ramp.gray(dye))
   opacity = if is_flagged { flag_opacity } else { dye_opacity }
   Color {
-    red: blend(gray, if is_flagged { flag_color.red } else { dye_color.red }, opacity),
-    green: blend(gray, if is_flagged { flag_color.green } else { dye_color.green }, opacity),
-    blue: blend(gray, if is_flagged { flag_color.blue } else { dye_color.blue }, opacity),
+    red: blend(gray, if is_flagged { flag_color.red } else { @dye_color.red }, opacity),
+    green: blend(gray, if is_flagged { flag_color.green } else { @dye_color.green }, opacity),
+    blue: blend(gray, if is_flagged { flag_color.blue } else { @dye_color.blue }, opacity),
   }
 }
 
 inline fn blend(under: Shade, over: Shade, opacity: Shade) -> Shade {
-  (under * (255 - opacity) + over * opacity + 127) / 255
+  // This rounds the sum's 255ths with one multiply in each lane, where `/ 255` needs a shift too.
+  sum = under * (255 - opacity) + over * opacity
+  u16((u32(sum + 128) * 257) >> 16)
 }

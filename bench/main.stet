@@ -1,6 +1,6 @@
 // Times each step on one slice of the usual size.
 import random
-import twoenergy { Calibration, Circle, Reading, References, Slice, Smoothing, Window }
+import twoenergy { Calibration, Circle, DyeColor, Reading, References, Slice, Smoothing, Window }
 import extra/timing
 
 const side = 512
@@ -23,6 +23,7 @@ fn main() {
   windows = timing.inputs([Window.centered(600, 400)])
   maps = Calibration(references, 20).separate(low, high)
   dye_window = Window(1000, 6000)
+  red = DyeColor(200, 30, 60)
   circles = timing.inputs([Circle { x: 256, y: 256, radius: 256 }])
   report = timing.run((edit bench) => {
     bench.time("separate_plain", calibrations, calibration => calibration.separate_plain(low, high))
@@ -40,6 +41,7 @@ fn main() {
 
     bench.time("gray_view", windows, window => low.gray_view(window))
     bench.time("dye_overlay", windows, window => maps.dye_overlay(window, dye_window))
+    bench.time("dye_overlay, in red", windows, window => maps.dye_overlay(window, dye_window, red))
     bench.time("measure", circles, circle => maps.measure(:circle(circle)))
   })
 

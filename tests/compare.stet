@@ -1,7 +1,8 @@
 // Makes up a scan, and panics unless the package gives the plain versions' answers on it.
 import random { Rng }
 import twoenergy {
-  Calibration, Circle, Maps, Reading, Rectangle, References, Region, Slice, Smoothing, Window,
+  Calibration, Circle, DyeColor, Maps, Reading, Rectangle, References, Region, Slice, Smoothing,
+  Window,
 }
 import ./plain
 
@@ -17,7 +18,7 @@ pub fn with_plain(seed: Int, width: Size, height: Size) {
 
   for _ in 0..2 {
     window = any_window(edit rng, maps.without_dye)
-    compare_views(maps, window, any_window(edit rng, maps.dye))
+    compare_views(maps, window, any_window(edit rng, maps.dye), any_color(edit rng))
   }
 
   for _ in 0..4 {
@@ -31,6 +32,7 @@ pub fn with_plain(seed: Int, width: Size, height: Size) {
     smoothed,
     any_window(edit rng, smoothed.without_dye),
     any_window(edit rng, smoothed.dye),
+    any_color(edit rng),
   )
   compare_measurements(smoothed, smoothed.dye, any_region(edit rng, width, height))
 }
@@ -56,13 +58,19 @@ fn compare_smoothing(
   after
 }
 
-fn compare_views(maps: Maps, window: Window, dye_window: Window) {
+fn compare_views(maps: Maps, window: Window, dye_window: Window, color: DyeColor) {
   if maps.without_dye.gray_view(window) != plain.gray_view(maps.without_dye, window) {
     panic("a gray view differs")
   }
 
-  if maps.dye_overlay(window, dye_window) != plain.dye_overlay(maps, window, dye_window) {
+  orange = [255, 130, 0]
+  if maps.dye_overlay(window, dye_window) != plain.dye_overlay(maps, window, dye_window, orange) {
     panic("an overlay differs")
+  }
+
+  expected = plain.dye_overlay(maps, window, dye_window, [color.red, color.green, color.blue])
+  if maps.dye_overlay(window, dye_window, color) != expected {
+    panic("an overlay in a chosen color differs")
   }
 }
 
@@ -149,6 +157,14 @@ fn any_window(edit rng: Rng, slice: Slice) -> Window {
   value = slice.values[rng.below(slice.values.size)]
   black = min(Int(jitter(edit rng, value, 1)), 32_766)
   Window(black, min(black + rng.between(1, 1 << rng.between(0, 16)), 32_767))
+}
+
+fn any_color(edit rng: Rng) -> DyeColor {
+  loop {
+    shades = List.filled_by(3, _ => [0, 255, rng.below(256), rng.below(256)][rng.below(4)])
+    color = DyeColor(shades[0], shades[1], shades[2]) catch _ { continue }
+    return color
+  }
 }
 
 fn any_region(edit rng: Rng, width: Size, height: Size) -> Region {

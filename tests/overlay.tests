@@ -1,5 +1,5 @@
 import random
-import twoenergy { Calibration, ColorImage, Slice, Window }
+import twoenergy { Calibration, ColorImage, DyeColor, Maps, Slice, Smoothing, Window }
 import ./samples { any_calibration, borderline_reading, typical }
 
 test "bone is gray, dye is orange by its share, and air is blue" {
@@ -34,4 +34,62 @@ test "only dye is orange, and only flags are blue" (seed: u32, width: u8, dye_fr
       expect red == grays[i] and green == grays[i] and blue == grays[i]
     }
   }
+}
+
+// Tissue, 20% bone, 30% dye, both of those together, and 100% dye.
+fn row() -> Maps {
+  low = Slice(5, 1, [50, 350, 350, 650, 1050])
+  high = Slice(5, 1, [40, 212, 145, 317, 390])
+  Calibration(typical, 20).separate(low, high)
+}
+
+fn colors_of(image: ColorImage) -> List<(u8, u8, u8)> {
+  expect image.pixels.chunks(4).all(pixel => pixel[3] == 255)
+  image.pixels.chunks(4).map(pixel => (pixel[0], pixel[1], pixel[2]))
+}
+
+fn drawn(maps: Maps, color: DyeColor) -> List<(u8, u8, u8)> {
+  colors_of(maps.dye_overlay(Window(0, 255), Window(0, 5100), color))
+}
+
+test "the same maps are drawn in one color and then another, and measure the same" {
+  maps = row()
+  before = maps.measure(:mask(List.filled(5, true)))
+  amounts = before.amounts else panic("the row is of mixes")
+  expect amounts.bone_percent.mean == 8.0 and amounts.dye_percent.mean == 32.0
+
+  green = drawn(maps, DyeColor(0, 255, 0))
+  expect green == [(40, 40, 40), (212, 212, 212), (16, 166, 16), (87, 237, 87), (0, 255, 0)]
+  other = drawn(maps, DyeColor(200, 30, 60))
+  expect other == [(40, 40, 40), (212, 212, 212), (134, 34, 52), (205, 105, 123), (200, 30, 60)]
+  expect drawn(maps, DyeColor(0, 255, 0)) == green
+
+  expect maps == row()
+  expect maps.measure(:mask(List.filled(5, true))) == before
+}
+
+test "the dye window takes a chosen color from clear to solid" {
+  overlay = row().dye_overlay(Window(0, 255), Window(3000, 8100), DyeColor(255, 255, 0))
+  expect colors_of(overlay)
+    == [(40, 40, 40), (212, 212, 212), (40, 40, 40), (212, 212, 212), (255, 255, 0)]
+}
+
+test "choosing orange is the same as giving no color" {
+  orange = drawn(row(), DyeColor(255, 130, 0))
+  expect orange == [(40, 40, 40), (212, 212, 212), (166, 93, 16), (237, 164, 87), (255, 130, 0)]
+  expect colors_of(row().dye_overlay(Window(0, 255), Window(0, 5100))) == orange
+}
+
+test "smoothed maps are drawn in a chosen color" {
+  (low, high) = (Slice(1, 3, [50, 90, 130]), Slice(1, 3, [40, 54, 68]))
+  maps = Calibration(typical, 20).separate_smoothed(low, high, Smoothing(2, 40))
+  expect maps.dye.values == [200, 400, 600]
+  expect drawn(maps, DyeColor(255, 0, 0)) == [(48, 38, 38), (57, 37, 37), (65, 35, 35)]
+}
+
+test "air and metal stay blue in any color" {
+  (low, high) = (Slice(2, 1, [-1000, 3000]), Slice(2, 1, [-1000, 3000]))
+  color = DyeColor(each(0, 200), 255, each(0, 255))
+  expect drawn(Calibration(typical, 20).separate(low, high), color)
+    == [(9, 22, 63), (184, 197, 238)]
 }

@@ -46,11 +46,11 @@ pub fn gray_view(slice: Slice, window: Window) -> GrayImage {
   GrayImage { width: slice.width, height: slice.height, pixels }
 }
 
-pub fn dye_overlay(maps: Maps, window: Window, dye_window: Window) -> ColorImage {
+pub fn dye_overlay(maps: Maps, window: Window, dye_window: Window, color: [Int; 3]) -> ColorImage {
   var pixels = List<u8>()
   for i, is_flagged in maps.flags {
     gray = Int(window.gray(maps.without_dye.values[i]))
-    tint = if is_flagged { [30, 70, 200] } else { [255, 130, 0] }
+    tint = if is_flagged { [30, 70, 200] } else { color }
     opacity = if is_flagged { 80 } else { Int(dye_window.gray(maps.dye.values[i])) }
     for over in tint {
       pixels.push(u8((gray * (255 - opacity) + over * opacity + 127) / 255))

@@ -17,6 +17,7 @@ slice(values).measure(:rectangle(rectangle))
 slice(values).measure(:circle(circle))
 slice(values).measure(:mask(mask))
 maps(values).dye_overlay(window(value), window(value))
+maps(values).dye_overlay(window(value), window(value), DyeColor(number, number, number - 1))
 maps(values).measure(:rectangle(rectangle))
 maps(values).measure(:circle(circle))
 maps(values).measure(:mask(mask))
