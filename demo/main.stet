@@ -2,7 +2,7 @@
 // Then it smooths a noisier scan, to bring out a faint lesion. It saves the views as PNG files in
 // tmp/views.
 import io
-import twoenergy { Calibration, Maps, Region, Slice, Smoothing, Statistics, Window }
+import twoenergy { Calibration, DyeColor, Maps, Region, Slice, Smoothing, Statistics, Window }
 import ./phantom
 import ./png_file
 
@@ -43,7 +43,12 @@ fn show_smoothing() {
   Console.print("")
   print_row(phantom.lesion.name, ["dye %", "deviation"])
   show_lesion("unsmoothed", calibration.separate(low, high))
-  show_lesion("smoothed", calibration.separate_smoothed(low, high, smoothing))
+  smoothed = calibration.separate_smoothed(low, high, smoothing)
+  show_lesion("smoothed", smoothed)
+
+  (window, shares) = windows()
+  in_green = smoothed.dye_overlay(window, shares, DyeColor(0, 255, 0))
+  io.save("tmp/views/noisy_smoothed_overlay_green.png", png_file.of_color(in_green))
 }
 
 fn show_lesion(name: Str, maps: Maps) {
