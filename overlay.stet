@@ -62,6 +62,11 @@ pub fn Maps.dye_overlay(
     )
   })
 
+  // Joining the bands first keeps the proof of each pixel's blend quick.
+  prove every i, is_flagged in @flags {
+    has_color(pixels, i, palette.color(@without_dye.values[i], @dye.values[i], is_flagged))
+  }
+
   ColorImage { width: @dye.width, height: @dye.height, pixels }
 }
 
@@ -234,6 +239,8 @@ inline fn Palette.color(self, value: i16, dye: i16, is_flagged: Bool) -> Color {
 }
 
 inline fn blend(under: Shade, over: Shade, opacity: Shade) -> Shade {
+  claim is_nearest_shade(result, Int(under) * (255 - opacity) + Int(over) * opacity)
+
   // This rounds the sum's 255ths with one multiply in each lane, where `/ 255` needs a shift too.
   sum = under * (255 - opacity) + over * opacity
   u16((u32(sum + 128) * 257) >> 16)
