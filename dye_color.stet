@@ -86,7 +86,7 @@ pub proof fn flag_is_never_shown_as_dye(
   pixels = maps.dye_overlay(window, dye_window, color).pixels
   gray = window.gray(maps.without_dye.values[other])
   dye_is_not_blue(pixels, other, gray, color, dye_window.gray(maps.dye.values[other]))
-  prove blueness(pixels, flagged) >= 87
+  prove blueness(pixels, flagged) >= 87  // That's over 8 * 10 more than the other's.
 }
 
 // The most that pixels i and j differ by in red, green or blue.
