@@ -12,7 +12,7 @@ on four cores (150 seconds of processor time), because Stet proves that no call 
 can say `must not panic` too, and then its first release takes about 25 seconds.
 
 ```stet
-import scans/twoenergy { Calibration, Circle, Reading, References, Slice, Smoothing, Window }
+import scans/twoenergy { Calibration, Circle, DyeColor, Reading, References, Slice, Smoothing, Window }
 
 fn main() {
   // What each pure material reads at the low and the high energy, in Hounsfield units (HU).
@@ -39,6 +39,10 @@ fn main() {
   overlay = maps.dye_overlay(window, Window(800, 7000))
   Console.print("{overlay.pixels.size} bytes of RGBA")  // 12 bytes of RGBA
 
+  // The same maps, with the dye in green. A color is its red, green and blue.
+  green = maps.dye_overlay(window, Window(800, 7000), DyeColor(0, 255, 0))
+  Console.print("{green.pixels[4..7].map(shade => Int(shade))}")  // [82, 172, 82]
+
   measured = maps.measure(:circle(Circle { x: 1, y: 0, radius: 0 }))
   if measured.amounts is some(amounts) {
     Console.print("{amounts.dye_percent.mean}% dye")  // 30% dye
@@ -61,6 +65,8 @@ fn main() {
 | `Window(black, white)`, `Window.centered(level, width)` | A display contrast, in the units of what it shows. |
 | `slice.gray_view(window)` | A byte for each pixel of a scan or a map. |
 | `maps.dye_overlay(window, dye_window)` | RGBA bytes: orange dye over the view without it, and flagged pixels in blue. |
+| `DyeColor(red, green, blue)` | A checked color, with each number from 0 to 255. An error names the first that isn't. Grays and blues are refused too, as below. |
+| `maps.dye_overlay(window, dye_window, color)` | The overlay with that color in place of the orange, which is (255, 130, 0). |
 | `maps.measure(region)` | The mean, standard deviation and range of each map in a `:rectangle`, `:circle` or `:mask`. Flagged pixels are counted, and left out of those. |
 | `slice.measure(region)` | The same for every pixel of a scan, which is how to get a reference reading. |
 
@@ -69,6 +75,15 @@ with air, fat and metal. Two scans can't expose a fourth material that happens t
 References are **too alike** if that much noise could move a material's share by half or more.
 Accepted ones can still show false dye in a single pixel. With those above, bone can show 0.33% dye
 from rounding alone, 14% with 20 HU of noise, and 49% if you allow 70 HU. So measure a region.
+
+## The dye's color
+The overlay uses gray for no dye and blue for a flag, so dye can't have those colors.
+
+- **A gray, black or white fails with `:gray`,** since even solid dye would vanish over the same gray.
+  A color that's nearly gray is accepted, but is hard to see, so choose a strong one.
+- **A blue fails with `:like_flags`,** since fat and metal would look like dye. That's any hue above
+  195 degrees and below 255. (0, 192, 255) and (64, 0, 255) are just outside, so they're accepted, as
+  are cyan, purple and magenta.
 
 ## Smoothing
 Separating magnifies noise. With the references above, a deviation of 15 HU in the scans becomes
@@ -96,7 +111,7 @@ look the same, with overlay.png.
 Then it adds a faint lesion of 12% dye near the top, and scans again with a deviation of 15 HU and an
 allowance of 60. It prints the lesion's mean dye and deviation, unsmoothed and smoothed, and saves the
 overlay and the dye-free view of each. Compare noisy_unsmoothed_overlay.png with
-noisy_smoothed_overlay.png.
+noisy_smoothed_overlay.png, and with noisy_smoothed_overlay_green.png, which has the dye in green.
 
 ## Speed
 Separating, smoothing, drawing and measuring share a large slice among the machine's cores, and give
@@ -114,7 +129,7 @@ a Xeon. Most of that time is spent waiting for memory.
 
 The session peaks at 838 MiB, of which 300 are its scans and 525 are their maps, at 7 bytes a pixel.
 bench/main.stet also times `separate_plain`, which takes over 3 ms, and bench/shapes.stet times tiny,
-thin and huge slices.
+thin and huge slices. An overlay takes as long in a chosen color as in orange.
 
 These are bench/main.stet's times for `separate_smoothed` on one 512 x 512 pair with no air to skip,
 on an AMD EPYC. They include separating. The plain version takes about 80 ms at radius 3.
@@ -132,6 +147,8 @@ smoothed maps. proofs/ has their lemmas.
 **Every call**
 - No call panics, and separating, smoothing, drawing and measuring always end. Running out of memory
   isn't covered. No rule is left to a check at run time, apart from refusing bad input.
+- A color is accepted exactly when its numbers are in range and it isn't a gray or a blue, and
+  keeps them.
 - A slice, a window or a smoothing is accepted exactly when its numbers are valid, and keeps them.
   `slice.get` gives each pixel's value, and none for any place that's outside the slice.
 - Each refusal has the error that names its cause.
@@ -166,17 +183,23 @@ smoothed maps. proofs/ has their lemmas.
 **Drawing**
 - A higher value is never darker in the gray view. A window's ends are black and white, and each
   gray between them is within 0.51 of a shade of a straight line.
-- Each pixel of the overlay has the nearest color to its exact blend. A flagged pixel is more blue
-  than red, so it never has the dye's color. Any other is more red than blue by just the shade that
-  `dye_window` gives its dye, and is the gray view's if its dye is at or below that window's black.
+- Each pixel of the overlay has the nearest color to its exact blend, whatever the dye's color. An
+  unflagged one is the gray view's if its dye is at or below `dye_window`'s black.
+- A flagged pixel differs from every unflagged pixel of its overlay by over 10 shades of red, green or
+  blue, so it never has the dye's color. How far apart they need to be was only judged by eye.
+- Solid dye is never drawn as a gray. Fainter dye can be only if its exact blend is within a shade
+  of one.
+- Choosing (255, 130, 0) gives exactly the picture that giving no color does. There a flagged pixel is
+  more blue than red, and any other is more red than blue by just the shade that `dye_window` gives
+  its dye.
 
 **Measuring**
 - A measurement counts each pixel of its region once, and no other, whatever the shape. A region is
   refused exactly when it has no pixel of the slice, or is a mask of the wrong size.
 - The amounts come from the exact count, sums and range of just the region's unflagged pixels, by
   the usual formulas in 64-bit floats. `slice.measure` does the same with all of its pixels.
-- So a measurement depends only on the maps and the region. Contrast can't change it, because
-  drawing only reads the maps. The compiler enforces that.
+- So a measurement depends only on the maps and the region. Contrast and color can't change it,
+  because drawing only reads the maps. The compiler enforces that.
 
 ## What's only tested
 - That shares and dye-free values are within 0.51 of a unit of the exact solution, which is closer
