@@ -165,10 +165,10 @@ smoothed maps. proofs/ has their lemmas.
 - A reading that's exactly a mix gets that mix's shares and dye-free value, to within 2 units
   (0.02%, or 2 HU). One that's exactly tissue and bone shows no dye, and reads the same with the dye
   removed. Any pixel that isn't flagged is as close to the exact solution for its readings.
-- Few readings are exact, even without noise, since they're rounded to whole HU. Within the
-  allowance, each HU of noise or rounding moves a share by at most 50% / N more, where N is the most
-  `noise` that your references would be accepted with. The dye-free value moves by at most that part
-  of the gap from tissue to bone. For the references above, N is 70, so that's 0.72% for each HU.
+- Few readings are exact, even without noise, since they're rounded to whole HU. With the references
+  above, each HU of noise or rounding within the allowance adds at most 0.72 percentage points of error
+  to a share, and 6.2 HU to the dye-free value. For others, find the most `noise` that they're accepted
+  with (70 here), and divide 50 points by it, or half of the high-energy gap from tissue to bone.
 
 **Smoothing**
 - The SIMD and plain versions give exactly the same maps, and refuse only slices of different shapes.
@@ -177,21 +177,24 @@ smoothed maps. proofs/ has their lemmas.
   one that measuring uses.
 - No flag changes, and a flagged pixel keeps its values. What it reads affects no other pixel.
 - Each smoothed value is between the least and the most of its partners' unsmoothed values. A pixel
-  gets no dye if its partners have none, or if all the dye reads more than the edge limit away from it.
+  gets no dye if its partners have none, and none from a pixel that reads more than the edge limit
+  away from it. False dye from noise or rounding counts as dye, so smoothed bone can still show some.
 - A radius of 0, or a limit of 0, gives exactly the unsmoothed maps.
 
 **Drawing**
 - A higher value is never darker in the gray view. A window's ends are black and white, and each
   gray between them is within 0.51 of a shade of a straight line.
-- Each pixel of the overlay has the nearest color to its exact blend, whatever the dye's color. An
-  unflagged one is the gray view's if its dye is at or below `dye_window`'s black.
-- A flagged pixel differs from every unflagged pixel of its overlay by over 10 shades of red, green or
-  blue, so it never has the dye's color. How far apart they need to be was only judged by eye.
-- Solid dye is never drawn as a gray. Fainter dye can be only if its exact blend is within a shade
-  of one.
-- Choosing (255, 130, 0) gives exactly the picture that giving no color does. There a flagged pixel is
-  more blue than red, and any other is more red than blue by just the shade that `dye_window` gives
-  its dye.
+- Each unflagged pixel of the overlay is the nearest color to the exact blend of the dye's color over
+  the dye-free view's gray. Its opacity is the shade, from 0 to 255, that `dye_window` gives its dye,
+  so it stays gray at or below that window's black.
+- A flagged pixel is tinted blue, whatever the dye's color. It differs from every unflagged pixel of
+  its overlay by over 10 shades of red, green or blue.
+- Solid dye is drawn in exactly the dye's color, so it's never an exact gray. Faint dye can round to
+  one.
+- Choosing (255, 130, 0) gives exactly the picture that giving no color does.
+
+It isn't proved that a viewer can see those differences. In (41, 40, 40), even solid dye looks gray,
+and in (64, 0, 255), faint dye over dark tissue is a dark blue, much like a flag.
 
 **Measuring**
 - A measurement counts each pixel of its region once, and no other, whatever the shape. A region is
