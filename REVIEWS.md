@@ -37,3 +37,40 @@ README's references and an allowance of 20 HU.
 
 The two gaps that the owner has already accepted are as the README says: 20 HU of noise can give bone
 14% dye, and an edge limit of 67 blends 20% bone with 30% dye.
+
+## 2027-01-08, at 0697ab5
+**No bug found.** This review looked at other kinds of build and of caller, and at mixes with fat and air.
+
+### What I tried
+- 300 made-up cases, of which 238 had accepted references, with readings over all 16 bits and circles
+  of the largest radius. They print the same in a plain, `--dev`, `--min`, JavaScript and WASI build,
+  on 2 and 64 threads, and under valgrind, which reports no error. I couldn't build for ARM.
+- A web page that smooths, draws and measures a 512 x 512 slice, and maps that are built as constants.
+- A library that wraps the package and forbids panics, released for Python and Wasm. From Python, I
+  tried the ticket's cases 5 and 6, case 2's first picture, 64-bit extremes as colors and sizes, and
+  16 threads at once.
+- 40 large jobs that were stopped by a limit on time or memory, many of them inside the package's
+  threads. The next job's answer was unchanged each time.
+- slow/each_call.sh, which the gate doesn't run, and `stet prove deps` in a new program. Both pass.
+- Even regions with a deviation of 15 HU and an allowance of 60. From tissue to 100% bone or dye, the
+  means are within 0.1 points of the truth, smoothed or not.
+- The demo twice, and where it can't save. Its 11 PNG files have right checksums. The benchmarks run.
+
+### For the owner to decide
+The five above are still open. These use the same references and allowance.
+
+6. **Bone that shares a pixel with air or fat is shown as dye, with no flag and no noise.** 70% bone
+   with 30% air reads (785, 330), as the wall of a sinus might. It's solved as 10% bone and 59% dye,
+   and is solid orange with the ticket's windows. 20% bone with 80% of the demo's fat reads (222, 116),
+   as marrow might, and is solved as 5% bone and 10% dye. The README says that a fourth material can
+   read like a mix, but gives air and fat only as things that are flagged. Its advice to measure a
+   region doesn't help here: 40,000 noisy pixels of that marrow, with an allowance of 60, measure
+   10.2% dye, smoothed or not.
+7. **Measuring one map by itself counts its flagged pixels.** Take 30% dye (350, 145) beside air
+   (-1000, -1000), and a region with both. `maps.measure` gives 30% dye, 40 HU without it, and one
+   flagged pixel. `maps.dye.measure` gives 1500 (15%), and `maps.without_dye.measure` gives -480 HU,
+   with no count of flags. The README offers `slice.measure` for scans and says that it takes every
+   pixel. But a map is a slice too, and rule 7 in NOTES.md says that a flagged pixel never counts.
+
+The README's 0.33% of false dye from rounding isn't quite the worst case. 2.034% bone rounds to
+(81, 57), which shows 0.35%. That's within its proved bound.
