@@ -9,7 +9,7 @@ const every_bit: u32 = 0xffff_ffff
 // core tends to get those that are in its cache from the job before.
 const band_size = 16_384
 
-fn Slice.band_count(self) -> Size { @values.size.ceil_div(band_size) }
+fn Shape.band_count(self) -> Size { @size.ceil_div(band_size) }
 
 // A study is far larger than the caches, so most loops here wait for memory. The processor's own
 // prefetching doesn't keep up, so they ask for what they'll read or write this many pixels later.

@@ -109,7 +109,7 @@ pub fn Slice.gray_view(self, window: Window) -> GrayImage {
 
   ramp = Ramp(window)
   var pixels = List.filled(@values.size, u8(0))
-  parallel.each_index(@band_count(), n => {
+  parallel.each_index(@shape().band_count(), n => {
     invariant every i in 0..@values.size {
       pixels[i] == if i < n * band_size { ramp.gray(@values[i]) } else { 0 }
     }

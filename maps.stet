@@ -11,6 +11,10 @@ pub type Maps {
   pub readonly flags: List<Bool>,
 } where dye.has_shape_of(bone) and without_dye.has_shape_of(bone) and flags.size == bone.values.size
 
+fn Maps.shape(self) -> Shape {
+  Shape { width: @bone.width, height: @bone.height, size: @flags.size }
+}
+
 // Separates two aligned slices with SIMD.
 pub fn Calibration.separate(self, low: Slice, high: Slice) -> Maps fails SliceError {
   claim terminates

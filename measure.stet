@@ -16,7 +16,7 @@ pub fn Maps.measure(self, region: Region) -> Measurement fails RegionError {
 
   spec positions = region.positions(@bone.width, 0, @flags.size)
   spec unflagged = @unflagged(positions)
-  claim if not region.fits(@bone) {
+  claim if not region.fits(@shape()) {
     fails :wrong_mask_size
   } else if positions.is_empty() {
     fails :no_pixels
@@ -38,14 +38,14 @@ pub fn Maps.measure(self, region: Region) -> Measurement fails RegionError {
   }
 
   var all = MapTotals {}
-  for n, part in region.map_parts(@bone, blocks => @totals(blocks)) {
-    spec done = region.positions(@bone.width, 0, region.part_start(@bone, n))
+  for n, part in region.map_parts(@shape(), blocks => @totals(blocks)) {
+    spec done = region.positions(@bone.width, 0, region.part_start(@shape(), n))
 
     invariant all.are_of(self, done)
 
-    spec next = region.part(@bone, n)
+    spec next = region.part(@shape(), n)
     prove part.are_of(self, next)
-    proof next_part(region, @bone, n)
+    proof next_part(region, @shape(), n)
     proof map_parts_add_up(self, all, done, part, next)
     all = all.plus(part)
   }
@@ -78,7 +78,7 @@ pub fn Slice.measure(self, region: Region) -> Statistics fails RegionError {
   claim terminates
 
   spec positions = region.positions(@width, 0, @values.size)
-  claim if not region.fits(self) {
+  claim if not region.fits(@shape()) {
     fails :wrong_mask_size
   } else if positions.is_empty() {
     fails :no_pixels
@@ -87,14 +87,14 @@ pub fn Slice.measure(self, region: Region) -> Statistics fails RegionError {
   }
 
   var pixels = 0, all = Totals {}
-  for n, (count, part) in region.map_parts(self, blocks => @totals(blocks)) {
-    spec done = region.positions(@width, 0, region.part_start(self, n))
+  for n, (count, part) in region.map_parts(@shape(), blocks => @totals(blocks)) {
+    spec done = region.positions(@width, 0, region.part_start(@shape(), n))
 
     invariant pixels == done.size and all.are_of(values_at(@values, done))
 
-    spec next = region.part(self, n)
+    spec next = region.part(@shape(), n)
     prove count == next.size and part.are_of(values_at(@values, next))
-    proof next_part(region, self, n)
+    proof next_part(region, @shape(), n)
     proof parts_add_up(@values, done, next)
     pixels += count
     all = all.plus(part)

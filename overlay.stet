@@ -52,7 +52,7 @@ pub fn Maps.dye_overlay(
   dye_color = Color { red: color.red, green: color.green, blue: color.blue }
   palette = Palette { ramp: Ramp(window), dye_ramp: Ramp(dye_window), dye_color }
   var pixels = air_pixels(@flags.size)
-  parallel.each_index(@dye.band_count(), n => {
+  parallel.each_index(@shape().band_count(), n => {
     draw_over_air(
       edit pixels.chunk_up_to(n, 4 * band_size),
       @without_dye.values.chunk_up_to(n, band_size),

@@ -40,53 +40,52 @@ spec fn Region.positions(self, width: Int, from: Int, to: Int) -> List<Int> {
   range_list(from, to).filter(i => @has(width, i))
 }
 
-spec fn Region.fits(self, slice: Slice) -> Bool {
-  if self is :mask(mask) { mask.size == slice.values.size }
+spec fn Region.fits(self, shape: Shape) -> Bool {
+  if self is :mask(mask) { mask.size == shape.size }
 }
 
 // Returns what `add_up` makes of each part of the region. A large region has a part for each band
 // of the slice, and those are done on several threads.
-inline fn Region.map_parts<T: Owned>(self, slice: Slice, add_up: pure fn([Block]) -> T) -> List<T>
+inline fn Region.map_parts<T: Owned>(self, shape: Shape, add_up: pure fn([Block]) -> T) -> List<T>
     fails RegionError {
-  size = slice.values.size
-  if self is :mask(mask) and mask.size != size { fail :wrong_mask_size }
-  if @is_small(slice) { return [add_up(@blocks(slice, 0, size))] }
+  if self is :mask(mask) and mask.size != shape.size { fail :wrong_mask_size }
+  if @is_small(shape) { return [add_up(@blocks(shape, 0, shape.size))] }
 
-  parallel.filled_by(slice.band_count(), n => {
-    add_up(@blocks(slice, n * band_size, min((n + 1) * band_size, size)))
+  parallel.filled_by(shape.band_count(), n => {
+    add_up(@blocks(shape, n * band_size, min((n + 1) * band_size, shape.size)))
   })
 }
 
-fn Region.is_small(self, slice: Slice) -> Bool {
+fn Region.is_small(self, shape: Shape) -> Bool {
   (width, height) = match self {
     :rectangle(rectangle) => (Int(rectangle.width), Int(rectangle.height))
     :circle(circle) => (2 * Int(circle.radius), 2 * Int(circle.radius))
-    :mask(_) => (slice.width, slice.height)
+    :mask(_) => (shape.width, shape.height)
   }
 
-  width.clamp(0, slice.width) * height.clamp(0, slice.height) <= band_size
+  width.clamp(0, shape.width) * height.clamp(0, shape.height) <= band_size
 }
 
 // The region's pixels from position `from` up to `to`. Several blocks may start at one place, but
 // no two share a pixel.
-simd fn Region.blocks(self, slice: Slice, from: Size, to: Size) -> List<Block> {
-  require from < to <= slice.values.size, from % block_size == 0
-  require to % block_size == 0 or to == slice.values.size
+simd fn Region.blocks(self, shape: Shape, from: Size, to: Size) -> List<Block> {
+  require from < to <= shape.size, from % block_size == 0
+  require to % block_size == 0 or to == shape.size
 
-  proved require @fits(slice)
+  proved require @fits(shape)
 
-  claim positions_in(result) == @positions(slice.width, from, to)
+  claim positions_in(result) == @positions(shape.width, from, to)
 
   var blocks = with_room<Block>(band_size / block_size)
   match self {
-    :rectangle(rectangle) => rectangle.add_runs(edit blocks, slice.width, from, to)
-    :circle(circle) => circle.add_runs(edit blocks, slice.width, from, to)
+    :rectangle(rectangle) => rectangle.add_runs(edit blocks, shape.width, from, to)
+    :circle(circle) => circle.add_runs(edit blocks, shape.width, from, to)
     :mask(mask) => {
       for start in from..to by block_size {
         mask.prefetch(start + 2 * lookahead)
         bits = bits_at(mask, start)
-        proof block_is_part_of_mask(mask, slice.width, Block { start, bits }, block_size)
-        proof positions_join(self, slice.width, from, start, min(start + block_size, to))
+        proof block_is_part_of_mask(mask, shape.width, Block { start, bits }, block_size)
+        proof positions_join(self, shape.width, from, start, min(start + block_size, to))
         proof empty_block_has_no_positions(Block { start, bits }, block_size)
         if bits != 0 { blocks.push(Block { start, bits }) }
       }

@@ -43,6 +43,8 @@ pub fn Slice.get(self, x: Int, y: Int) -> i16? {
   if 0 <= x < @width and 0 <= y < @height { @values[y * @width + x] } else { none }
 }
 
+fn Slice.shape(self) -> Shape { Shape { width: @width, height: @height, size: @values.size } }
+
 fn Slice.has_shape_of(self, other: Slice) -> Bool {
   @width == other.width and @height == other.height
 }

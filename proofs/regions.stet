@@ -215,24 +215,23 @@ proof fn circle_is_in_rows(
 }
 
 // Where part n of `map_parts` starts.
-spec fn Region.part_start(self, slice: Slice, n: Int) -> Int {
-  size = slice.values.size
-  min(if @is_small(slice) { n * size } else { n * band_size }, size)
+spec fn Region.part_start(self, shape: Shape, n: Int) -> Int {
+  min(if @is_small(shape) { n * shape.size } else { n * band_size }, shape.size)
 }
 
-spec fn Region.part(self, slice: Slice, n: Int) -> List<Int> {
-  @positions(slice.width, @part_start(slice, n), @part_start(slice, n + 1))
+spec fn Region.part(self, shape: Shape, n: Int) -> List<Int> {
+  @positions(shape.width, @part_start(shape, n), @part_start(shape, n + 1))
 }
 
-proof fn next_part(region: Region, slice: Slice, n: Size) {
-  claim region.positions(slice.width, 0, region.part_start(slice, n + 1))
-    == region.positions(slice.width, 0, region.part_start(slice, n)) + region.part(slice, n)
+proof fn next_part(region: Region, shape: Shape, n: Size) {
+  claim region.positions(shape.width, 0, region.part_start(shape, n + 1))
+    == region.positions(shape.width, 0, region.part_start(shape, n)) + region.part(shape, n)
 
   positions_join(
     region,
-    slice.width,
+    shape.width,
     0,
-    region.part_start(slice, n),
-    region.part_start(slice, n + 1),
+    region.part_start(shape, n),
+    region.part_start(shape, n + 1),
   )
 }

@@ -1,0 +1,5 @@
+part of twoenergy
+
+// How the pixels of a scan or a map are laid out. `size` is how many there are.
+type Shape { width: Size, height: Size, size: Size }
+  where width >= 1 and height >= 1 and size == width * height
