@@ -5,11 +5,11 @@ part of twoenergy
 // The `Mix` of every pixel, which may be smoothed. A flagged pixel has no bone and no dye, and
 // `without_dye` keeps what the high-energy scan read there.
 pub type Maps {
-  pub readonly bone: Slice,
-  pub readonly dye: Slice,
-  pub readonly without_dye: Slice,
+  pub readonly bone: MaterialMap,
+  pub readonly dye: MaterialMap,
+  pub readonly without_dye: MaterialMap,
   pub readonly flags: List<Bool>,
-} where dye.has_shape_of(bone) and without_dye.has_shape_of(bone) and flags.size == bone.values.size
+} where dye.shape() == bone.shape() and without_dye.shape() == bone.shape() and flags.size == bone.values.size
 
 fn Maps.shape(self) -> Shape {
   Shape { width: @bone.width, height: @bone.height, size: @flags.size }

@@ -1,6 +1,6 @@
 part of twoenergy
 
-// A scan in HU, or a map of shares. Its values run row by row from the top left.
+// A scan in HU. Its values run row by row from the top left.
 pub type Slice {
   pub readonly width: Size,
   pub readonly height: Size,

@@ -10,7 +10,7 @@ import masks
 import parallel
 import cpu/simd512
 
-part calibration, solve, shape, slice, block, maps, vector, gray, overlay, region, lanes, measure
-part laws, smooth, smooth_lanes, smooth_laws, dye_color
+part calibration, solve, shape, slice, block, material_map, maps, vector, gray, overlay, region
+part lanes, measure, laws, smooth, smooth_lanes, smooth_laws, dye_color
 part proofs/flags, proofs/refusal, proofs/shares, proofs/regions, proofs/totals, proofs/partners
 part proofs/means

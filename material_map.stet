@@ -1,0 +1,11 @@
+part of twoenergy
+
+// One of the `Maps`. It's read and drawn as a `Slice` is, but it can't be measured, since it doesn't
+// know which of its pixels are flagged. `Maps.measure` does.
+pub type MaterialMap {
+  pub readonly width: Size,
+  pub readonly height: Size,
+  pub readonly values: List<i16>,
+} where width >= 1 and height >= 1 and values.size == width * height
+
+fn MaterialMap.shape(self) -> Shape { Shape { width: @width, height: @height, size: @values.size } }
