@@ -20,7 +20,8 @@ a rule below, so they're refused too.
 6. Apart from noise, bone shows no dye, and removing the dye leaves bone as it was. Rounding a
    reading to whole HU counts as noise. In smoothed maps, bone takes the mean of its partners, so it
    can show dye that a partner has, and no other.
-7. A flagged pixel is never shown as dye, and never counts toward a measured amount.
+7. A flagged pixel is never shown as dye, and never counts toward a measured amount, however a map
+   is asked to be measured.
 8. Each pixel of a region counts exactly once.
 9. The overlay draws each unflagged pixel's dye as the dye window says, and no other dye.
 10. A new program with nothing cached can add the package without an error, and can be released with
@@ -39,7 +40,8 @@ a rule below, so they're refused too.
 - References are too alike only when the allowed noise could move a share by a half. Accepted ones
   can show false dye in a pixel, and the README's warning about that is enough.
 - Dye is removed from the high-energy scan.
-- The maps' fields are public, for callers to read.
+- The maps' fields are public, for callers to read. A caller who copies a map's values into a new
+  `Slice` has made a scan, and measuring that takes every pixel.
 - A reference must be within -8000 to 8000 HU, so that flags are exact in 32-bit lanes. A pixel can
   be any 16-bit number.
 - The noise allowance is at least 1 HU, since readings are whole numbers.

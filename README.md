@@ -63,12 +63,15 @@ fn main() {
 | `Smoothing(radius, edge_limit)` | A checked radius of 0 to 8 pixels, and an edge limit of 0 HU or more. |
 | `calibration.separate_smoothed(low, high, smoothing)` | Smoothed maps, which you draw and measure like any others. `separate_smoothed_plain` does the same without SIMD. |
 | `Window(black, white)`, `Window.centered(level, width)` | A display contrast, in the units of what it shows. |
-| `slice.gray_view(window)` | A byte for each pixel of a scan or a map. |
+| `slice.gray_view(window)`, `map.gray_view(window)` | A byte for each pixel of a scan or a map. |
 | `maps.dye_overlay(window, dye_window)` | RGBA bytes: orange dye over the view without it, and flagged pixels in blue. |
 | `DyeColor(red, green, blue)` | A checked color, with each number from 0 to 255. An error names the first that isn't. Grays and blues are refused too, as below. |
 | `maps.dye_overlay(window, dye_window, color)` | The overlay with that color in place of the orange, which is (255, 130, 0). |
 | `maps.measure(region)` | The mean, standard deviation and range of each map in a `:rectangle`, `:circle` or `:mask`. Flagged pixels are counted, and left out of those. |
 | `slice.measure(region)` | The same for every pixel of a scan, which is how to get a reference reading. |
+
+A scan is a `Slice`, and each map is a `MaterialMap`. Both have `width`, `height`, `values`, `get` and
+`gray_view`. But one map doesn't know its flags, so it has no `measure`. Use `maps.measure`.
 
 A pixel is **flagged** if no mix of the references comes within `noise` of both of its readings, as
 with air, fat and metal. Two scans can't expose a fourth material that happens to read like a mix.
@@ -150,7 +153,7 @@ smoothed maps. proofs/ has their lemmas.
 - A color is accepted exactly when its numbers are in range and it isn't a gray or a blue, and
   keeps them.
 - A slice, a window or a smoothing is accepted exactly when its numbers are valid, and keeps them.
-  `slice.get` gives each pixel's value, and none for any place that's outside the slice.
+  `get` gives each pixel's value in a scan or a map, and none for any place that's outside it.
 - Each refusal has the error that names its cause.
 
 **Separating, without smoothing**
@@ -200,9 +203,11 @@ and in (64, 0, 255), faint dye over dark tissue is a dark blue, much like a flag
 - A measurement counts each pixel of its region once, and no other, whatever the shape. A region is
   refused exactly when it has no pixel of the slice, or is a mask of the wrong size.
 - The amounts come from the exact count, sums and range of just the region's unflagged pixels, by
-  the usual formulas in 64-bit floats. `slice.measure` does the same with all of its pixels.
+  the usual formulas in 64-bit floats. `slice.measure` does the same with all of a scan's pixels.
 - So a measurement depends only on the maps and the region. Contrast and color can't change it,
   because drawing only reads the maps. The compiler enforces that.
+- The compiler also refuses to measure one map by itself, or to take one for a scan, as
+  test/one_map.sh shows.
 
 ## What's only tested
 - That shares and dye-free values are within 0.51 of a unit of the exact solution, which is closer

@@ -101,23 +101,42 @@ inline fn Ramp.gray(self, value: i16) -> Shade {
 // One byte for each pixel, row by row from the top left.
 pub data GrayImage { width: Size, height: Size, pixels: List<u8> }
 
-// Draws a scan or a map.
 pub fn Slice.gray_view(self, window: Window) -> GrayImage {
   claim terminates
-  claim result.width == @width and result.height == @height and result.pixels.size == @values.size
-  claim every i, value in @values { result.pixels[i] == window.gray(value) }
+  claim result.width == @width and result.height == @height and result.shows(@values, window)
+
+  draw_gray(@shape(), @values, window)
+}
+
+// This doesn't mark flagged pixels.
+pub fn MaterialMap.gray_view(self, window: Window) -> GrayImage {
+  claim terminates
+  claim result.width == @width and result.height == @height and result.shows(@values, window)
+
+  draw_gray(@shape(), @values, window)
+}
+
+spec fn GrayImage.shows(self, values: [i16], window: Window) -> Bool {
+  @pixels.size == values.size and every i, value in values { @pixels[i] == window.gray(value) }
+}
+
+fn draw_gray(shape: Shape, values: [i16], window: Window) -> GrayImage {
+  require values.size == shape.size
+
+  claim result.width == shape.width and result.height == shape.height
+  claim result.shows(values, window)
 
   ramp = Ramp(window)
-  var pixels = List.filled(@values.size, u8(0))
-  parallel.each_index(@shape().band_count(), n => {
-    invariant every i in 0..@values.size {
-      pixels[i] == if i < n * band_size { ramp.gray(@values[i]) } else { 0 }
+  var pixels = List.filled(values.size, u8(0))
+  parallel.each_index(shape.band_count(), n => {
+    invariant every i in 0..values.size {
+      pixels[i] == if i < n * band_size { ramp.gray(values[i]) } else { 0 }
     }
 
-    draw_over_black(edit pixels.chunk_up_to(n, band_size), @values.chunk_up_to(n, band_size), ramp)
+    draw_over_black(edit pixels.chunk_up_to(n, band_size), values.chunk_up_to(n, band_size), ramp)
   })
 
-  GrayImage { width: @width, height: @height, pixels }
+  GrayImage { width: shape.width, height: shape.height, pixels }
 }
 
 // Another core may have cleared the pixels, so it's much quicker to skip one than to write it.
@@ -150,4 +169,10 @@ pub proof fn higher_is_never_darker(slice: Slice, window: Window, a: Size, b: Si
   require a < slice.values.size, b < slice.values.size, slice.values[a] <= slice.values[b]
 
   claim slice.gray_view(window).pixels[a] <= slice.gray_view(window).pixels[b]
+}
+
+pub proof fn higher_is_never_darker_in_a_map(map: MaterialMap, window: Window, a: Size, b: Size) {
+  require a < map.values.size, b < map.values.size, map.values[a] <= map.values[b]
+
+  claim map.gray_view(window).pixels[a] <= map.gray_view(window).pixels[b]
 }

@@ -9,11 +9,12 @@ pub type Maps {
   pub readonly dye: MaterialMap,
   pub readonly without_dye: MaterialMap,
   pub readonly flags: List<Bool>,
-} where dye.shape() == bone.shape() and without_dye.shape() == bone.shape() and flags.size == bone.values.size
-
-fn Maps.shape(self) -> Shape {
-  Shape { width: @bone.width, height: @bone.height, size: @flags.size }
 }
+  where dye.shape() == bone.shape()
+    and without_dye.shape() == bone.shape()
+    and flags.size == bone.values.size
+
+fn Maps.shape(self) -> Shape { @bone.shape() }
 
 // Separates two aligned slices with SIMD.
 pub fn Calibration.separate(self, low: Slice, high: Slice) -> Maps fails SliceError {
@@ -22,7 +23,7 @@ pub fn Calibration.separate(self, low: Slice, high: Slice) -> Maps fails SliceEr
   claim if are_aligned(low, high) { succeeds } else { fails :different_shapes }
   claim if succeeds { @are_right_maps(result, low, high) }
 
-  if not low.has_shape_of(high) { fail :different_shapes }
+  if low.shape() != high.shape() { fail :different_shapes }
   solve_in_bands(Solver.new(self), low.values, high.values).into_maps(low)
 }
 
@@ -32,16 +33,20 @@ pub fn Calibration.separate_plain(self, low: Slice, high: Slice) -> Maps fails S
   claim if are_aligned(low, high) { succeeds } else { fails :different_shapes }
   claim if succeeds { @are_right_maps(result, low, high) }
 
-  if not low.has_shape_of(high) { fail :different_shapes }
+  if low.shape() != high.shape() { fail :different_shapes }
   solve_each(self, low.values, high.values).into_maps(low)
 }
 
-// The claims don't call `has_shape_of`, since a slip there would then change them too.
+// The claims don't call `shape`, since a slip there would then change them too.
 spec fn are_aligned(a: Slice, b: Slice) -> Bool { (a.width, a.height) == (b.width, b.height) }
+
+spec fn Maps.are_aligned_with(self, scan: Slice) -> Bool {
+  (@bone.width, @bone.height) == (scan.width, scan.height)
+}
 
 // Both versions claim this, so they flag exactly the same pixels.
 spec fn Calibration.are_right_maps(self, maps: Maps, low: Slice, high: Slice) -> Bool {
-  are_aligned(maps.bone, low) and are_aligned(high, low) and every i in 0..low.values.size {
+  maps.are_aligned_with(low) and are_aligned(high, low) and every i in 0..low.values.size {
     (maps.bone.values[i], maps.dye.values[i], maps.without_dye.values[i], maps.flags[i])
       == @pixel(low.values[i], high.values[i])
   }
@@ -66,14 +71,15 @@ spec fn Columns.pixel(self, i: Int) -> (i16, i16, i16, Bool) {
   (@bone[i], @dye[i], @without_dye[i], @flags[i])
 }
 
-fn Columns.into_maps(take self, shape: Slice) -> Maps {
-  require @has_size(shape.values.size)
+fn Columns.into_maps(take self, scan: Slice) -> Maps {
+  require @has_size(scan.values.size)
 
+  Slice { width, height, .. } = scan
   Columns { bone, dye, without_dye, flags } = take self
   Maps {
-    bone: Slice { ..shape, values: bone },
-    dye: Slice { ..shape, values: dye },
-    without_dye: Slice { ..shape, values: without_dye },
+    bone: MaterialMap { width, height, values: bone },
+    dye: MaterialMap { width, height, values: dye },
+    without_dye: MaterialMap { width, height, values: without_dye },
     flags,
   }
 }

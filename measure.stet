@@ -72,8 +72,8 @@ spec fn Maps.unflagged(self, positions: [Int]) -> List<Int> {
   positions.filter(i => not is_set(@flags, i))
 }
 
-// Measures every pixel of a region, in the slice's own units. On a scan of a known material, this
-// gives its reference reading and the noise.
+// Measures every pixel of a region, in HU. On a scan of a known material, this gives its reference
+// reading and the noise.
 pub fn Slice.measure(self, region: Region) -> Statistics fails RegionError {
   claim terminates
 

@@ -40,11 +40,7 @@ pub fn Slice.get(self, x: Int, y: Int) -> i16? {
     if (x, y) == (i % @width, i / @width) { result == value }
   }
 
-  if 0 <= x < @width and 0 <= y < @height { @values[y * @width + x] } else { none }
+  @values[try @shape().position(x, y)]
 }
 
 fn Slice.shape(self) -> Shape { Shape { width: @width, height: @height, size: @values.size } }
-
-fn Slice.has_shape_of(self, other: Slice) -> Bool {
-  @width == other.width and @height == other.height
-}

@@ -69,7 +69,7 @@ pub fn Calibration.separate_smoothed_plain(
 // Whether `after` is what smoothing makes of `before`, which is the maps of the two scans.
 spec fn Smoothing.gives(self, after: Maps, before: Maps, low: Slice, high: Slice) -> Bool {
   rule = @rule(low, high, before)
-  are_aligned(after.bone, low) and after.flags == before.flags and every i in 0..low.values.size {
+  after.are_aligned_with(low) and after.flags == before.flags and every i in 0..low.values.size {
     after.bone.values[i] == rule.smoothed(before.bone.values, i)
       and after.dye.values[i] == rule.smoothed(before.dye.values, i)
       and after.without_dye.values[i] == rule.smoothed(before.without_dye.values, i)

@@ -49,3 +49,6 @@ for maps in 'maps()' 'smoothed()'; do
     is_refused "$maps.$map.measure(both()).mean" 'has no `measure`'
   done
 done
+
+# Nor can a map be passed off as a scan.
+is_refused 'Slice.measure(maps().dye, both()).mean' type-mismatch

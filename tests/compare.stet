@@ -1,8 +1,8 @@
 // Makes up a scan, and panics unless the package gives the plain versions' answers on it.
 import random { Rng }
 import twoenergy {
-  Calibration, Circle, DyeColor, Maps, Reading, Rectangle, References, Region, Slice, Smoothing,
-  Window,
+  Calibration, Circle, DyeColor, Maps, MaterialMap, Reading, Rectangle, References, Region, Slice,
+  Smoothing, Window,
 }
 import ./plain
 
@@ -34,7 +34,7 @@ pub fn with_plain(seed: Int, width: Size, height: Size) {
     any_window(edit rng, smoothed.dye),
     any_color(edit rng),
   )
-  compare_measurements(smoothed, smoothed.dye, any_region(edit rng, width, height))
+  compare_measurements(smoothed, high, any_region(edit rng, width, height))
 }
 
 // Returns the smoothed maps.
@@ -51,8 +51,11 @@ fn compare_smoothing(
   }
 
   if after.flags != before.flags { panic("smoothing changed a flag") }
-  if plain.smooth(before, low, high, smoothing) != [after.bone, after.dye, after.without_dye] {
-    panic("a smoothed value is wrong")
+
+  expected = plain.smooth(before, low, high, smoothing)
+  for n, map in [after.bone, after.dye, after.without_dye] {
+    if (map.width, map.height) != (low.width, low.height) { panic("smoothing changed a shape") }
+    if map.values != expected[n] { panic("a smoothed value is wrong") }
   }
 
   after
@@ -152,9 +155,9 @@ fn any_material(edit rng: Rng, references: References) -> Reading {
   }
 }
 
-// Its black is at or beside one of the slice's values, where a shortcut could be off by one.
-fn any_window(edit rng: Rng, slice: Slice) -> Window {
-  value = slice.values[rng.below(slice.values.size)]
+// Its black is at or beside one of the map's values, where a shortcut could be off by one.
+fn any_window(edit rng: Rng, map: MaterialMap) -> Window {
+  value = map.values[rng.below(map.values.size)]
   black = min(Int(jitter(edit rng, value, 1)), 32_766)
   Window(black, min(black + rng.between(1, 1 << rng.between(0, 16)), 32_767))
 }

@@ -1,15 +1,27 @@
 import random
-import twoenergy { Calibration, Reading, Slice }
+import twoenergy { Calibration, Reading, Slice, Window }
 import ./samples { any_calibration, borderline_reading, reading, typical, widest }
 
 test "bone, dye, tissue and air each go to the right maps" {
   low = Slice(2, 2, [350, 350, 50, -1000])
   high = Slice(2, 2, [212, 145, 40, -990])
   maps = Calibration(typical, 20).separate(low, high)
-  expect maps.bone == Slice(2, 2, [2000, 0, 0, 0])
-  expect maps.dye == Slice(2, 2, [0, 3000, 0, 0])
-  expect maps.without_dye == Slice(2, 2, [212, 40, 40, -990])
+  expect [maps.bone, maps.dye, maps.without_dye].all(map => map.width == 2 and map.height == 2)
+  expect maps.bone.values == [2000, 0, 0, 0]
+  expect maps.dye.values == [0, 3000, 0, 0]
+  expect maps.without_dye.values == [212, 40, 40, -990]
   expect maps.flags == [false, false, false, true]
+}
+
+test "a map is read and drawn as a scan of the same values is" {
+  low = Slice(3, 2, [350, 350, 1550, -1000, 1150, -110])
+  high = Slice(3, 2, [212, 145, 900, -1000, 425, -80])
+  map = Calibration(typical, 20).separate(low, high).without_dye
+  scan = Slice(3, 2, [212, 40, 900, -1000, 425, -80])
+  expect map.gray_view(Window(-100, 500)) == scan.gray_view(Window(-100, 500))
+
+  (x, y) = (each(-1..4), each(-1..3))
+  expect map.get(x, y) == scan.get(x, y)
 }
 
 test "slices of different shapes are refused, even with as many pixels" {

@@ -1,5 +1,7 @@
 import random
-import twoenergy { Calibration, Circle, Maps, Rectangle, Region, Slice, Statistics, Window }
+import twoenergy {
+  Calibration, Circle, Maps, Rectangle, Region, Slice, Smoothing, Statistics, Window,
+}
 import ./samples { any_calibration, borderline_reading, typical }
 
 fn rectangle(left: i32, top: i32, width: i32, height: i32) -> Region {
@@ -25,6 +27,34 @@ test "a flagged pixel is counted, and left out of the amounts" {
 test "a region that's all flagged has no amounts" {
   measured = sample_maps().measure(rectangle(0, 1, 1, 1))
   expect measured.pixels == 1 and measured.flagged == 1 and measured.amounts is none
+}
+
+test "air and too strong a dye are left out of every map, but not out of a scan" {
+  (low, high) = (Slice(4, 1, [350, -1000, 650, 1150]), Slice(4, 1, [145, -1000, 317, 425]))
+  maps = Calibration(typical, 20).separate(low, high)
+  expect maps.without_dye.values == [40, -1000, 212, 425]
+
+  row = rectangle(0, 0, 4, 1)
+  amounts = maps.measure(row).amounts else panic("two pixels are mixes")
+  expect amounts.bone_percent == Statistics { mean: 10.0, deviation: 10.0, least: 0.0, most: 20.0 }
+  expect amounts.dye_percent == Statistics { mean: 30.0, deviation: 0.0, least: 30.0, most: 30.0 }
+  expect amounts.without_dye_hu
+    == Statistics { mean: 126.0, deviation: 86.0, least: 40.0, most: 212.0 }
+  expect high.measure(row).mean == -28.25
+
+  air = rectangle(1, 0, 1, 1)
+  measured = maps.measure(air)
+  expect measured.pixels == 1 and measured.flagged == 1 and measured.amounts is none
+  expect high.measure(air).mean == -1000.0
+}
+
+test "air is left out of smoothed maps" {
+  (low, high) = (Slice(1, 4, [50, 90, 130, -1000]), Slice(1, 4, [40, 54, 68, -1000]))
+  maps = Calibration(typical, 20).separate_smoothed(low, high, Smoothing(2, 40))
+  expect maps.dye.values == [200, 400, 600, 0]
+
+  dye = maps.measure(rectangle(0, 0, 1, 4)).amounts?.dye_percent else panic("three are mixes")
+  expect (dye.mean, dye.least, dye.most) == (4.0, 2.0, 6.0)
 }
 
 test "a region with no pixels, or a mask for another slice, is refused" {
@@ -84,8 +114,8 @@ fn any_region(edit rng: random.Rng) -> Region {
   }
 }
 
-fn expect_statistics(actual: Statistics, slice: Slice, positions: [Int], unit: F64) {
-  values = positions.map(i => F64(slice.values[i]) / unit)
+fn expect_statistics(actual: Statistics, pixels: [i16], positions: [Int], unit: F64) {
+  values = positions.map(i => F64(pixels[i]) / unit)
   mean = values.sum() / F64(values.size)
   variance = values.sum(value => (value - mean) * (value - mean)) / F64(values.size)
   expect actual.mean.is_near(mean, 1e-9) and actual.deviation.is_near(variance.sqrt(), 1e-9)
@@ -109,14 +139,14 @@ test "any region measures as a count of its pixels one by one does" (seed: u32) 
     return
   }
 
-  expect_statistics(low.measure(region), low, selected, 1.0)
+  expect_statistics(low.measure(region), low.values, selected, 1.0)
 
   mixes = selected.filter(i => not maps.flags[i])
   measured = maps.measure(region)
   expect measured.pixels == selected.size and measured.flagged == selected.size - mixes.size
   expect (measured.amounts is none) == mixes.is_empty()
   amounts = measured.amounts else return
-  expect_statistics(amounts.bone_percent, maps.bone, mixes, 100.0)
-  expect_statistics(amounts.dye_percent, maps.dye, mixes, 100.0)
-  expect_statistics(amounts.without_dye_hu, maps.without_dye, mixes, 1.0)
+  expect_statistics(amounts.bone_percent, maps.bone.values, mixes, 100.0)
+  expect_statistics(amounts.dye_percent, maps.dye.values, mixes, 100.0)
+  expect_statistics(amounts.without_dye_hu, maps.without_dye.values, mixes, 1.0)
 }

@@ -1,11 +1,12 @@
 // Smooths, draws and measures a pixel at a time. The package has to give exactly these answers.
 import twoenergy {
-  Amounts, ColorImage, GrayImage, Maps, Measurement, Region, Slice, Smoothing, Statistics, Window,
+  Amounts, ColorImage, GrayImage, Maps, MaterialMap, Measurement, Region, Slice, Smoothing,
+  Statistics, Window,
 }
 
-// The smoothed maps of bone, dye and the view without dye, from the scans and their unsmoothed
+// The smoothed values of bone, dye and the view without dye, from the scans and their unsmoothed
 // maps.
-pub fn smooth(maps: Maps, low: Slice, high: Slice, smoothing: Smoothing) -> List<Slice> {
+pub fn smooth(maps: Maps, low: Slice, high: Slice, smoothing: Smoothing) -> [List<i16>; 3] {
   sources = [maps.bone.values, maps.dye.values, maps.without_dye.values]
   var smoothed = copy sources
   for i, is_flagged in maps.flags {
@@ -22,7 +23,7 @@ pub fn smooth(maps: Maps, low: Slice, high: Slice, smoothing: Smoothing) -> List
     }
   }
 
-  smoothed.map(values => Slice(low.width, low.height, values))
+  smoothed
 }
 
 fn circle_around(i: Int, radius: Int, slice: Slice) -> List<Int> {
@@ -41,9 +42,9 @@ fn circle_around(i: Int, radius: Int, slice: Slice) -> List<Int> {
 
 fn gap(scan: Slice, i: Int, j: Int) -> Int { (Int(scan.values[i]) - scan.values[j]).abs() }
 
-pub fn gray_view(slice: Slice, window: Window) -> GrayImage {
-  pixels = slice.values.map(value => window.gray(value))
-  GrayImage { width: slice.width, height: slice.height, pixels }
+pub fn gray_view(map: MaterialMap, window: Window) -> GrayImage {
+  pixels = map.values.map(value => window.gray(value))
+  GrayImage { width: map.width, height: map.height, pixels }
 }
 
 pub fn dye_overlay(maps: Maps, window: Window, dye_window: Window, color: [Int; 3]) -> ColorImage {
@@ -64,7 +65,7 @@ pub fn dye_overlay(maps: Maps, window: Window, dye_window: Window, color: [Int; 
 
 // Returns none if the region has no pixel of the slice.
 pub fn measure_maps(maps: Maps, region: Region) -> Measurement? {
-  selected = positions(region, maps.bone)
+  selected = positions(region, maps.bone.width, maps.bone.height)
   if selected.is_empty() { return none }
 
   mixes = selected.filter(i => not maps.flags[i])
@@ -72,23 +73,23 @@ pub fn measure_maps(maps: Maps, region: Region) -> Measurement? {
   if mixes.is_empty() { return Measurement { pixels, flagged, amounts: none } }
 
   amounts = Amounts {
-    bone_percent: statistics(maps.bone, mixes, 100.0),
-    dye_percent: statistics(maps.dye, mixes, 100.0),
-    without_dye_hu: statistics(maps.without_dye, mixes, 1.0),
+    bone_percent: statistics(maps.bone.values, mixes, 100.0),
+    dye_percent: statistics(maps.dye.values, mixes, 100.0),
+    without_dye_hu: statistics(maps.without_dye.values, mixes, 1.0),
   }
 
   Measurement { pixels, flagged, amounts }
 }
 
 pub fn measure_slice(slice: Slice, region: Region) -> Statistics? {
-  selected = positions(region, slice)
-  if selected.is_empty() { none } else { statistics(slice, selected, 1.0) }
+  selected = positions(region, slice.width, slice.height)
+  if selected.is_empty() { none } else { statistics(slice.values, selected, 1.0) }
 }
 
-fn positions(region: Region, slice: Slice) -> List<Int> {
+fn positions(region: Region, width: Size, height: Size) -> List<Int> {
   var found = List<Int>()
-  for i in 0..slice.values.size {
-    (x, y) = (i % slice.width, i / slice.width)
+  for i in 0..width * height {
+    (x, y) = (i % width, i / width)
     is_in = match region {
       :rectangle(r) => 0 <= x - r.left < r.width and 0 <= y - r.top < r.height
       :circle(c) => c.radius >= 0 and square(x - c.x) + square(y - c.y) <= square(c.radius)
@@ -104,10 +105,10 @@ fn positions(region: Region, slice: Slice) -> List<Int> {
 // For a center that's far away, two of these add up to more than an Int holds.
 fn square(length: i128) -> i128 { length * length }
 
-fn statistics(slice: Slice, selected: [Int], unit: F64) -> Statistics {
+fn statistics(values: [i16], selected: [Int], unit: F64) -> Statistics {
   var sum: i128 = 0, squares: i128 = 0, least = Int.max_value(), most = Int.min_value()
   for i in selected {
-    value = Int(slice.values[i])
+    value = Int(values[i])
     sum += value
     squares += value * value
     (least, most) = (min(least, value), max(most, value))

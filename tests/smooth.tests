@@ -28,10 +28,11 @@ fn smoothed_with(calibration: Calibration, pair: (Slice, Slice), smoothing: Smoo
 
 test "partners are in the circle and on the slice" {
   spot = scans(3, List.filled_by(9, i => if i == 4 { (110, 61) } else { (50, 40) }))
-  expect smoothed(spot, 1, 60).dye == Slice(3, 3, [0, 150, 0, 150, 120, 150, 0, 150, 0])
-  expect smoothed(spot, 2, 60).dye == Slice(3, 3, [100, 86, 100, 86, 67, 86, 100, 86, 100])
+  expect smoothed(spot, 1, 60).dye.values == [0, 150, 0, 150, 120, 150, 0, 150, 0]
+  expect smoothed(spot, 2, 60).dye.values == [100, 86, 100, 86, 67, 86, 100, 86, 100]
 
   maps = smoothed(spot, each(1, 2), 60)
+  expect (maps.dye.width, maps.dye.height) == (3, 3)
   expect maps.bone.values == [0; 9]
   expect maps.without_dye.values == [40; 9]
 

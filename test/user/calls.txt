@@ -16,6 +16,8 @@ slice(values).gray_view(window(value))
 slice(values).measure(:rectangle(rectangle))
 slice(values).measure(:circle(circle))
 slice(values).measure(:mask(mask))
+maps(values).dye.get(number, number)
+maps(values).dye.gray_view(window(value))
 maps(values).dye_overlay(window(value), window(value))
 maps(values).dye_overlay(window(value), window(value), DyeColor(number, number, number - 1))
 maps(values).measure(:rectangle(rectangle))
