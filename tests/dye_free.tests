@@ -1,0 +1,29 @@
+import twoenergy { Calibration, Maps, Slice, Smoothing, Window }
+import ./samples { typical }
+
+fn drawn(maps: Maps, window: Window) -> List<(u8, u8, u8)> {
+  maps.without_dye.gray_view(window).pixels.map(gray => (gray, gray, gray))
+}
+
+test "dye that's stronger than its reference doesn't look like bone" {
+  // Tissue, 20% bone, 100% dye, 110% dye, 100% bone and air.
+  low = Slice(6, 1, [50, 350, 1050, 1150, 1550, -1000])
+  high = Slice(6, 1, [40, 212, 390, 425, 900, -1000])
+  maps = Calibration(typical, 20).separate(low, high)
+  window = Window.centered(40, 400)
+  expect maps.without_dye.gray_view(window).pixels == [127, 237, 127, 255, 255, 0]
+  expect drawn(maps, window) == [
+    (127, 127, 127),
+    (237, 237, 237),
+    (127, 127, 127),
+    (184, 197, 238),
+    (255, 255, 255),
+    (9, 22, 63),
+  ]
+}
+
+test "smoothed maps have their flags marked too" {
+  (low, high) = (Slice(3, 1, [42, 58, 1150]), Slice(3, 1, [44, 36, 425]))
+  maps = Calibration(typical, 20).separate_smoothed(low, high, Smoothing(3, 20))
+  expect drawn(maps, Window(0, 255)) == [(40, 40, 40), (40, 40, 40), (184, 197, 238)]
+}
