@@ -1,5 +1,6 @@
+import random
 import twoenergy { Calibration, Maps, Slice, Smoothing, Window }
-import ./samples { typical }
+import ./samples { any_calibration, borderline_reading, typical }
 
 fn drawn(maps: Maps, window: Window) -> List<(u8, u8, u8)> {
   maps.without_dye.gray_view(window).pixels.map(gray => (gray, gray, gray))
@@ -26,4 +27,16 @@ test "smoothed maps have their flags marked too" {
   (low, high) = (Slice(3, 1, [42, 58, 1150]), Slice(3, 1, [44, 36, 425]))
   maps = Calibration(typical, 20).separate_smoothed(low, high, Smoothing(3, 20))
   expect drawn(maps, Window(0, 255)) == [(40, 40, 40), (40, 40, 40), (184, 197, 238)]
+}
+
+test "a pixel is gray exactly when it isn't flagged" (seed: u32, size: u8, level: i8, width: u16) {
+  var rng = random.new(seed)
+  calibration = any_calibration(edit rng)
+  readings = List.filled_by(Int(size) + 1, _ => borderline_reading(edit rng, calibration))
+  low = Slice(1, readings.size, readings.map(reading => reading.low))
+  high = Slice(1, readings.size, readings.map(reading => reading.high))
+  maps = calibration.separate(low, high)
+
+  colors = drawn(maps, Window.centered(level, 1 + width / 2))
+  expect colors.map(((red, green, blue)) => red != green or green != blue) == maps.flags
 }
