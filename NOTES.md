@@ -32,6 +32,7 @@ a rule below, so they're refused too.
 13. A radius of 0 gives exactly the unsmoothed maps.
 14. Choosing the dye's color never changes a map or a measurement.
 15. Choosing orange, (255, 130, 0), gives exactly the picture that giving no color does.
+16. In the marked dye-free view, a pixel is gray exactly when it isn't flagged.
 
 ## Other rules
 - There are three references: tissue, bone and dye. Fat, air and metal are none of the three, and

@@ -62,6 +62,10 @@ spec fn chroma(red: Int, green: Int, blue: Int) -> Int {
   max(red, max(green, blue)) - min(red, min(green, blue))
 }
 
+spec fn chroma_at(pixels: [u8], i: Int) -> Int {
+  chroma(pixels[4 * i], pixels[4 * i + 1], pixels[4 * i + 2])
+}
+
 // Where blue is the strongest, a color picker's hue is 240 + 60 * (red - green) / chroma.
 spec fn has_blue_hue(red: Int, green: Int, blue: Int) -> Bool {
   range = chroma(red, green, blue)
@@ -122,7 +126,7 @@ pub proof fn dye_is_never_hidden(
   require i < maps.flags.size, not maps.flags[i]
 
   spec pixels = maps.dye_overlay(window, dye_window, color).pixels
-  spec is_colored = chroma(pixels[4 * i], pixels[4 * i + 1], pixels[4 * i + 2]) > 0
+  spec is_colored = chroma_at(pixels, i) > 0
   spec opacity = dye_window.gray(maps.dye.values[i])
   claim if maps.dye.values[i] >= dye_window.white { is_colored }
   claim if opacity * chroma(color.red, color.green, color.blue) >= 255 { is_colored }

@@ -108,7 +108,7 @@ pub fn Slice.gray_view(self, window: Window) -> GrayImage {
   draw_gray(@shape(), @values, window)
 }
 
-// This doesn't mark flagged pixels.
+// This doesn't mark flagged pixels, as `Maps.dye_free_view` does.
 pub fn MaterialMap.gray_view(self, window: Window) -> GrayImage {
   claim terminates
   claim result.width == @width and result.height == @height and result.shows(@values, window)

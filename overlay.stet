@@ -1,4 +1,4 @@
-// Shows where the dye is, in color.
+// Shows where the dye and the flags are, in color.
 
 part of twoenergy
 
@@ -22,7 +22,7 @@ pub fn Maps.dye_overlay(
   claim every i, is_flagged in @flags {
     gray = window.gray(@without_dye.values[i])
     if is_flagged {
-      is_tinted(result.pixels, i, gray, (30, 70, 200), 80)
+      is_marked(result.pixels, i, gray)
     } else {
       is_tinted(result.pixels, i, gray, tint, dye_window.gray(@dye.values[i]))
     }
@@ -50,7 +50,41 @@ pub fn Maps.dye_overlay(
   }
 
   dye_color = Color { red: color.red, green: color.green, blue: color.blue }
-  palette = Palette { ramp: Ramp(window), dye_ramp: Ramp(dye_window), dye_color }
+  @draw(Palette { ramp: Ramp(window), dye_ramp: Ramp(dye_window), dye_color })
+}
+
+// Draws the view with the dye removed, with its flagged pixels tinted blue as in the overlay. They
+// keep their readings, so dye that's stronger than its reference would otherwise look like bone.
+pub fn Maps.dye_free_view(self, window: Window) -> ColorImage {
+  claim terminates
+  claim result.width == @dye.width and result.height == @dye.height
+  claim result.pixels.size == 4 * @flags.size
+  claim every i, is_flagged in @flags {
+    gray = window.gray(@without_dye.values[i])
+    if is_flagged {
+      is_marked(result.pixels, i, gray)
+    } else {
+      has_color(result.pixels, i, Color { red: gray, green: gray, blue: gray })
+    }
+  }
+
+  // A pixel is gray exactly when it isn't flagged.
+  claim every i, is_flagged in @flags { is_flagged == (chroma_at(result.pixels, i) > 0) }
+
+  @draw(Palette { ramp: Ramp(window), dye_ramp: always_clear, dye_color: Color.gray(0) })
+}
+
+// It gives every share of dye an opacity of 0. Its black is above them all, so no block is blended
+// for its dye.
+const always_clear = Ramp { black: 32_766, white: 32_767, upper: 0, lower: 0 }
+
+fn Maps.draw(self, palette: Palette) -> ColorImage {
+  claim result.width == @dye.width and result.height == @dye.height
+  claim result.pixels.size == 4 * @flags.size
+  claim every i, is_flagged in @flags {
+    has_color(result.pixels, i, palette.color(@without_dye.values[i], @dye.values[i], is_flagged))
+  }
+
   var pixels = air_pixels(@flags.size)
   parallel.each_index(@shape().band_count(), n => {
     draw_over_air(
@@ -62,12 +96,12 @@ pub fn Maps.dye_overlay(
     )
   })
 
-  // Joining the bands first keeps the proof of each pixel's blend quick.
-  prove every i, is_flagged in @flags {
-    has_color(pixels, i, palette.color(@without_dye.values[i], @dye.values[i], is_flagged))
-  }
-
   ColorImage { width: @dye.width, height: @dye.height, pixels }
+}
+
+// Whether pixel i has the flags' blue over `gray`.
+spec fn is_marked(pixels: [u8], i: Int, gray: Int) -> Bool {
+  is_tinted(pixels, i, gray, (30, 70, 200), 80)
 }
 
 // Whether pixel i is solid, and the nearest color to `tint` over `gray` at an opacity out of 255.

@@ -40,6 +40,7 @@ fn main() {
     })
 
     bench.time("gray_view", windows, window => low.gray_view(window))
+    bench.time("dye_free_view", windows, window => maps.dye_free_view(window))
     bench.time("dye_overlay", windows, window => maps.dye_overlay(window, dye_window))
     bench.time("dye_overlay, in red", windows, window => maps.dye_overlay(window, dye_window, red))
     bench.time("measure", circles, circle => maps.measure(:circle(circle)))

@@ -34,6 +34,7 @@ fn main() {
       })
 
       bench.time("gray_view", windows, window => low.gray_view(window))
+      bench.time("dye_free_view", windows, window => maps.dye_free_view(window))
       bench.time("dye_overlay", windows, window => maps.dye_overlay(window, dye_window))
       bench.time("circle", circles, circle => maps.measure(:circle(circle)))
       bench.time("column", columns, column => maps.measure(:rectangle(column)))

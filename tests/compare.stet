@@ -66,6 +66,10 @@ fn compare_views(maps: Maps, window: Window, dye_window: Window, color: DyeColor
     panic("a gray view differs")
   }
 
+  if maps.dye_free_view(window) != plain.dye_free_view(maps, window) {
+    panic("a marked dye-free view differs")
+  }
+
   orange = [255, 130, 0]
   if maps.dye_overlay(window, dye_window) != plain.dye_overlay(maps, window, dye_window, orange) {
     panic("an overlay differs")

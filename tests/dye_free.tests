@@ -1,10 +1,8 @@
 import random
 import twoenergy { Calibration, Maps, Slice, Smoothing, Window }
-import ./samples { any_calibration, borderline_reading, typical }
+import ./samples { any_calibration, borderline_reading, colors_of, typical }
 
-fn drawn(maps: Maps, window: Window) -> List<(u8, u8, u8)> {
-  maps.without_dye.gray_view(window).pixels.map(gray => (gray, gray, gray))
-}
+fn drawn(maps: Maps, window: Window) -> List<(u8, u8, u8)> { colors_of(maps.dye_free_view(window)) }
 
 test "dye that's stronger than its reference doesn't look like bone" {
   // Tissue, 20% bone, 100% dye, 110% dye, 100% bone and air.

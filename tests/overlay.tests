@@ -1,6 +1,6 @@
 import random
 import twoenergy { Calibration, ColorImage, DyeColor, Maps, Slice, Smoothing, Window }
-import ./samples { any_calibration, borderline_reading, typical }
+import ./samples { any_calibration, borderline_reading, colors_of, typical }
 
 test "bone is gray, dye is orange by its share, and air is blue" {
   low = Slice(2, 2, [350, 350, 650, -1000])
@@ -41,11 +41,6 @@ fn row() -> Maps {
   low = Slice(5, 1, [50, 350, 350, 650, 1050])
   high = Slice(5, 1, [40, 212, 145, 317, 390])
   Calibration(typical, 20).separate(low, high)
-}
-
-fn colors_of(image: ColorImage) -> List<(u8, u8, u8)> {
-  expect image.pixels.chunks(4).all(pixel => pixel[3] == 255)
-  image.pixels.chunks(4).map(pixel => (pixel[0], pixel[1], pixel[2]))
 }
 
 fn drawn(maps: Maps, color: DyeColor) -> List<(u8, u8, u8)> {

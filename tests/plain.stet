@@ -63,6 +63,15 @@ pub fn dye_overlay(maps: Maps, window: Window, dye_window: Window, color: [Int; 
   ColorImage { width: maps.dye.width, height: maps.dye.height, pixels }
 }
 
+pub fn dye_free_view(maps: Maps, window: Window) -> ColorImage {
+  var image = dye_overlay(maps, window, window, [255, 130, 0])
+  for i, gray in gray_view(maps.without_dye, window).pixels {
+    if not maps.flags[i] { image.pixels[4 * i..4 * i + 3].copy_from([gray; 3]) }
+  }
+
+  image
+}
+
 // Returns none if the region has no pixel of the slice.
 pub fn measure_maps(maps: Maps, region: Region) -> Measurement? {
   selected = positions(region, maps.bone.width, maps.bone.height)

@@ -1,6 +1,6 @@
 // What the other tests share.
 import random { Rng }
-import twoenergy { Calibration, Reading, References }
+import twoenergy { Calibration, ColorImage, Reading, References }
 
 pub fn reading(low: Int, high: Int) -> Reading { Reading { low: i16(low), high: i16(high) } }
 
@@ -47,4 +47,9 @@ pub fn borderline_reading(edit rng: Rng, calibration: Calibration) -> Reading {
     low + rng.between(-1, 1) * calibration.noise + rng.between(-1, 1),
     high + rng.between(-1, 1) * calibration.noise + rng.between(-1, 1),
   )
+}
+
+pub fn colors_of(image: ColorImage) -> List<(u8, u8, u8)> {
+  expect image.pixels.chunks(4).all(pixel => pixel[3] == 255)
+  image.pixels.chunks(4).map(pixel => (pixel[0], pixel[1], pixel[2]))
 }

@@ -18,6 +18,7 @@ slice(values).measure(:circle(circle))
 slice(values).measure(:mask(mask))
 maps(values).dye.get(number, number)
 maps(values).dye.gray_view(window(value))
+maps(values).dye_free_view(window(value))
 maps(values).dye_overlay(window(value), window(value))
 maps(values).dye_overlay(window(value), window(value), DyeColor(number, number, number - 1))
 maps(values).measure(:rectangle(rectangle))
