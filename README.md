@@ -31,7 +31,12 @@ fn main() {
   maps = calibration.separate(low, high)
   Console.print("{maps.flags}")  // [false, false, true]
 
+  // The view with the dye removed. The air is flagged, so it's marked in blue.
   window = Window.centered(40, 400)
+  marked = maps.dye_free_view(window)
+  Console.print("{marked.pixels[8..11].map(shade => Int(shade))}")  // [9, 22, 63]
+
+  // A plain gray view doesn't mark flags.
   view = maps.without_dye.gray_view(window)
   Console.print("{view.pixels.map(gray => Int(gray))}")  // [237, 127, 0]
 
@@ -63,7 +68,8 @@ fn main() {
 | `Smoothing(radius, edge_limit)` | A checked radius of 0 to 8 pixels, and an edge limit of 0 HU or more. |
 | `calibration.separate_smoothed(low, high, smoothing)` | Smoothed maps, which you draw and measure like any others. `separate_smoothed_plain` does the same without SIMD. |
 | `Window(black, white)`, `Window.centered(level, width)` | A display contrast, in the units of what it shows. |
-| `slice.gray_view(window)`, `map.gray_view(window)` | A byte for each pixel of a scan or a map. |
+| `slice.gray_view(window)`, `map.gray_view(window)` | A byte for each pixel of a scan or a map. It doesn't mark flags. |
+| `maps.dye_free_view(window)` | RGBA bytes: the gray view of `without_dye`, with flagged pixels in the overlay's blue. |
 | `maps.dye_overlay(window, dye_window)` | RGBA bytes: orange dye over the view without it, and flagged pixels in blue. |
 | `DyeColor(red, green, blue)` | A checked color, with each number from 0 to 255. An error names the first that isn't. Grays and blues are refused too, as below. |
 | `maps.dye_overlay(window, dye_window, color)` | The overlay with that color in place of the orange, which is (255, 130, 0). |
@@ -78,6 +84,10 @@ with air, fat and metal. Two scans can't expose a fourth material that happens t
 References are **too alike** if that much noise could move a material's share by half or more.
 Accepted ones can still show false dye in a single pixel. With those above, bone can show 0.33% dye
 from rounding alone, 14% with 20 HU of noise, and 49% if you allow 70 HU. So measure a region.
+
+A flagged pixel keeps its high-energy reading when the dye is removed, and **the plain gray view
+doesn't mark it.** At level 40 and width 400, 110% dye (1150, 425) stays white there, exactly like
+bone. So show `maps.dye_free_view`, where it's a pale blue.
 
 ## The dye's color
 The overlay uses gray for no dye and blue for a flag, so dye can't have those colors.
@@ -115,6 +125,7 @@ Then it adds a faint lesion of 12% dye near the top, and scans again with a devi
 allowance of 60. It prints the lesion's mean dye and deviation, unsmoothed and smoothed, and saves the
 overlay and the dye-free view of each. Compare noisy_unsmoothed_overlay.png with
 noisy_smoothed_overlay.png, and with noisy_smoothed_overlay_green.png, which has the dye in green.
+All three dye-free pictures have their flags marked.
 
 ## Speed
 Separating, smoothing, drawing and measuring share a large slice among the machine's cores, and give
@@ -132,7 +143,8 @@ a Xeon. Most of that time is spent waiting for memory.
 
 The session peaks at 838 MiB, of which 300 are its scans and 525 are their maps, at 7 bytes a pixel.
 bench/main.stet also times `separate_plain`, which takes over 3 ms, and bench/shapes.stet times tiny,
-thin and huge slices. An overlay takes as long in a chosen color as in orange.
+thin and huge slices. An overlay takes as long in a chosen color as in orange, and `dye_free_view`
+takes no longer.
 
 These are bench/main.stet's times for `separate_smoothed` on one 512 x 512 pair with no air to skip,
 on an AMD EPYC. They include separating. The plain version takes about 80 ms at radius 3.
@@ -187,6 +199,8 @@ smoothed maps. proofs/ has their lemmas.
 **Drawing**
 - A higher value is never darker in the gray view. A window's ends are black and white, and each
   gray between them is within 0.51 of a shade of a straight line.
+- In `dye_free_view`, a pixel is gray exactly when it isn't flagged. An unflagged one has exactly its
+  gray from the plain view, and a flagged one exactly its blue from the overlay.
 - Each unflagged pixel of the overlay is the nearest color to the exact blend of the dye's color over
   the dye-free view's gray. Its opacity is the shade, from 0 to 255, that `dye_window` gives its dye,
   so it stays gray at or below that window's black.

@@ -29,7 +29,7 @@ fn save_views(low: Slice, high: Slice, maps: Maps) {
   io.make_folders("tmp/views")
   io.save("tmp/views/low.png", png_file.of_gray(low.gray_view(window)))
   io.save("tmp/views/high.png", png_file.of_gray(high.gray_view(window)))
-  io.save("tmp/views/without_dye.png", png_file.of_gray(maps.without_dye.gray_view(window)))
+  io.save("tmp/views/without_dye.png", png_file.of_color(maps.dye_free_view(window)))
   io.save("tmp/views/bone.png", png_file.of_gray(maps.bone.gray_view(shares)))
   io.save("tmp/views/dye.png", png_file.of_gray(maps.dye.gray_view(shares)))
   io.save("tmp/views/overlay.png", png_file.of_color(maps.dye_overlay(window, shares)))
@@ -56,9 +56,9 @@ fn show_lesion(name: Str, maps: Maps) {
   print_row(name, [amounts.dye_percent.mean.to_fixed(1), amounts.dye_percent.deviation.to_fixed(1)])
 
   (window, shares) = windows()
-  without_dye = maps.without_dye.gray_view(window)
+  without_dye = maps.dye_free_view(window)
   overlay = maps.dye_overlay(window, shares)
-  io.save("tmp/views/noisy_{name}_without_dye.png", png_file.of_gray(without_dye))
+  io.save("tmp/views/noisy_{name}_without_dye.png", png_file.of_color(without_dye))
   io.save("tmp/views/noisy_{name}_overlay.png", png_file.of_color(overlay))
 }
 

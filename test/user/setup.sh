@@ -32,8 +32,8 @@ release_prints() {
 release_example() {
   printf '%s\n' "$@" > src/main.stet
   sed -n '/^```stet$/,/^```$/p' "$package/README.md" | grep -v '^```' >> src/main.stet
-  release_prints '[false, false, true]' '[237, 127, 0]' '12 bytes of RGBA' '[82, 172, 82]' \
-    '30% dye' '[0, 0, 3000]'
+  release_prints '[false, false, true]' '[9, 22, 63]' '[237, 127, 0]' '12 bytes of RGBA' \
+    '[82, 172, 82]' '30% dye' '[0, 0, 3000]'
 }
 
 empty_cache
