@@ -115,7 +115,8 @@ proof fn dye_is_not_blue(pixels: [u8], i: Size, gray: u8, color: DyeColor, opaci
   claim blueness(pixels, i) <= 3
 }
 
-// Dye is only drawn as a gray if it's so faint that its exact blend is within a shade of one.
+// Solid dye is never nearly gray. Other dye is only drawn as a gray if it's so faint that its exact
+// blend is within a shade of one.
 pub proof fn dye_is_never_hidden(
   maps: Maps,
   window: Window,
@@ -126,10 +127,9 @@ pub proof fn dye_is_never_hidden(
   require i < maps.flags.size, not maps.flags[i]
 
   spec pixels = maps.dye_overlay(window, dye_window, color).pixels
-  spec is_colored = chroma_at(pixels, i) > 0
   spec opacity = dye_window.gray(maps.dye.values[i])
-  claim if maps.dye.values[i] >= dye_window.white { is_colored }
-  claim if opacity * chroma(color.red, color.green, color.blue) >= 255 { is_colored }
+  claim if maps.dye.values[i] >= dye_window.white { chroma_at(pixels, i) >= 48 }
+  claim if opacity * chroma(color.red, color.green, color.blue) >= 255 { chroma_at(pixels, i) > 0 }
 }
 
 pub proof fn no_color_means_orange(
