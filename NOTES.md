@@ -1,13 +1,7 @@
 # Notes
 
 ## Open questions about the spec
-The ticket for the dye's color refuses only numbers outside 0 to 255. Two kinds of color would break
-a rule below, so they're refused too.
-- **Should dye be allowed in blue?** Flagged pixels are blue, so metal and fat would look like dye
-  (rule 7). Hues between 195 and 255 degrees are refused, which is about 30 on each side of the flags'
-  hue. That width was judged by eye. To allow them, the flags would need another color.
-- **Should dye be allowed in gray, black or white?** Even solid dye would vanish over the same gray,
-  and bone could look just like dye (rule 9). Only exact grays are refused.
+None.
 
 ## Rules that must always hold
 1. Reference materials that are too alike to separate are refused.
@@ -33,6 +27,7 @@ a rule below, so they're refused too.
 14. Choosing the dye's color never changes a map or a measurement.
 15. Choosing orange, (255, 130, 0), gives exactly the picture that giving no color does.
 16. In the marked dye-free view, a pixel is gray exactly when it isn't flagged.
+17. Solid dye is never nearly gray: its largest and smallest numbers differ by at least 48.
 
 ## Other rules
 - There are three references: tissue, bone and dye. Fat, air and metal are none of the three, and

@@ -92,8 +92,9 @@ bone. So show `maps.dye_free_view`, where it's a pale blue.
 ## The dye's color
 The overlay uses gray for no dye and blue for a flag, so dye can't have those colors.
 
-- **A gray, black or white fails with `:gray`,** since even solid dye would vanish over the same gray.
-  A color that's nearly gray is accepted, but is hard to see, so choose a strong one.
+- **A color that's gray or nearly gray fails with `:gray`,** since even solid dye would look like
+  tissue or bone. That's any whose largest and smallest numbers differ by less than 48, even if its
+  hue is blue.
 - **A blue fails with `:like_flags`,** since fat and metal would look like dye. That's any hue above
   195 degrees and below 255. (0, 192, 255) and (64, 0, 255) are just outside, so they're accepted, as
   are cyan, purple and magenta.
@@ -162,7 +163,7 @@ smoothed maps. proofs/ has their lemmas.
 **Every call**
 - No call panics, and separating, smoothing, drawing and measuring always end. Running out of memory
   isn't covered. No rule is left to a check at run time, apart from refusing bad input.
-- A color is accepted exactly when its numbers are in range and it isn't a gray or a blue, and
+- A color is accepted exactly when its numbers are in range and it isn't nearly gray or a blue, and
   keeps them.
 - A slice, a window or a smoothing is accepted exactly when its numbers are valid, and keeps them.
   `get` gives each pixel's value in a scan or a map, and none for any place that's outside it.
@@ -206,12 +207,12 @@ smoothed maps. proofs/ has their lemmas.
   so it stays gray at or below that window's black.
 - A flagged pixel is tinted blue, whatever the dye's color. It differs from every unflagged pixel of
   its overlay by over 10 shades of red, green or blue.
-- Solid dye is drawn in exactly the dye's color, so it's never an exact gray. Faint dye can round to
-  one.
+- Solid dye is drawn in exactly the dye's color, so its largest and smallest numbers differ by at
+  least 48. Faint dye can round to a gray.
 - Choosing (255, 130, 0) gives exactly the picture that giving no color does.
 
-It isn't proved that a viewer can see those differences. In (41, 40, 40), even solid dye looks gray,
-and in (64, 0, 255), faint dye over dark tissue is a dark blue, much like a flag.
+It isn't proved that a viewer can see those differences. In (64, 0, 255), faint dye over dark tissue
+is a dark blue, much like a flag.
 
 **Measuring**
 - A measurement counts each pixel of its region once, and no other, whatever the shape. A region is

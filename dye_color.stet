@@ -2,9 +2,10 @@
 
 part of twoenergy
 
-// It's never a gray or a blue, since those are how the overlay shows no dye and a flagged pixel.
+// It's never nearly gray or a blue, since those are how the overlay shows no dye and a flagged
+// pixel.
 pub type DyeColor { pub readonly red: u8, pub readonly green: u8, pub readonly blue: u8 }
-  where not is_gray(red, green, blue) and not is_blue(red, green, blue)
+  where not is_nearly_gray(red, green, blue) and not is_blue(red, green, blue)
 
 const orange = DyeColor { red: 255, green: 130, blue: 0 }
 
@@ -21,7 +22,7 @@ DyeColorError is Shown {
       :red_out_of_range => "a color's red must be from 0 to 255"
       :green_out_of_range => "a color's green must be from 0 to 255"
       :blue_out_of_range => "a color's blue must be from 0 to 255"
-      :gray => "dye can't be gray, black or white, since it would look like tissue or bone"
+      :gray => "dye can't be nearly gray, so two of its numbers must differ by {min_chroma} or more"
       :like_flags => "dye can't be blue (a hue between 195 and 255), since flagged pixels are"
     }
   }
@@ -34,7 +35,7 @@ pub fn DyeColor.new(red: Int, green: Int, blue: Int) -> DyeColor fails DyeColorE
     fails :green_out_of_range
   } else if not 0 <= blue <= 255 {
     fails :blue_out_of_range
-  } else if chroma(red, green, blue) == 0 {
+  } else if chroma(red, green, blue) < 48 {
     fails :gray
   } else if has_blue_hue(red, green, blue) {
     fails :like_flags
@@ -45,12 +46,17 @@ pub fn DyeColor.new(red: Int, green: Int, blue: Int) -> DyeColor fails DyeColorE
   r = u8.of(red) else fail :red_out_of_range
   g = u8.of(green) else fail :green_out_of_range
   b = u8.of(blue) else fail :blue_out_of_range
-  if is_gray(r, g, b) { fail :gray }
+  if is_nearly_gray(r, g, b) { fail :gray }
   if is_blue(r, g, b) { fail :like_flags }
   DyeColor { red: r, green: g, blue: b }
 }
 
-fn is_gray(red: u8, green: u8, blue: u8) -> Bool { red == green and green == blue }
+// If a color's largest and smallest numbers are closer than this, dye looks like tissue or bone.
+const min_chroma = 48
+
+fn is_nearly_gray(red: u8, green: u8, blue: u8) -> Bool {
+  max(red, max(green, blue)) - min(red, min(green, blue)) < min_chroma
+}
 
 // Whether the hue is above 195 degrees and below 255. A flagged pixel's is about 226.
 fn is_blue(red: u8, green: u8, blue: u8) -> Bool {
