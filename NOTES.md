@@ -11,9 +11,9 @@ None.
    too, on any number of cores.
 5. A real mix of the references is never flagged, as long as its noise is within the allowance.
    A pixel that no such mix explains is always flagged.
-6. Apart from noise, bone shows no dye, and removing the dye leaves bone as it was. Rounding a
-   reading to whole HU counts as noise. In smoothed maps, bone takes the mean of its partners, so it
-   can show dye that a partner has, and no other.
+6. Apart from noise, a pixel of just bone and tissue shows no dye, and removing the dye leaves it as
+   it was. Rounding a reading to whole HU counts as noise. In smoothed maps, bone takes the mean of
+   its partners, so it can show dye that a partner has, and no other.
 7. A flagged pixel is never shown as dye, and never counts toward a measured amount, however a map
    is asked to be measured.
 8. Each pixel of a region counts exactly once.
@@ -31,7 +31,7 @@ None.
 
 ## Other rules
 - There are three references: tissue, bone and dye. Fat, air and metal are none of the three, and
-  are flagged. So is dye or bone that is stronger than its reference.
+  are flagged where they fill a pixel. So is dye or bone that is stronger than its reference.
 - One noise allowance decides both which references are refused and which pixels are flagged.
 - References are too alike only when the allowed noise could move a share by a half. Accepted ones
   can show false dye in a pixel, and the README's warning about that is enough.
@@ -46,8 +46,7 @@ None.
   with the dye removed.
 - A window's white is above its black, and both are 16-bit numbers. An odd width has its extra unit
   above the level.
-- The dye's color goes from clear to solid by the dye window alone. If that window's black is below 0,
-  a pixel with no dye is tinted too.
+- The dye's color goes from clear to solid by the dye window alone.
 - A color's red, green and blue are each from 0 to 255. An error names the first that isn't, even if
   the color is also gray or blue.
 - A region that reaches past the edge measures the pixels that are on the slice, and one with no

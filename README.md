@@ -80,14 +80,28 @@ A scan is a `Slice`, and each map is a `MaterialMap`. Both have `width`, `height
 `gray_view`. But one map doesn't know its flags, so it has no `measure`. Use `maps.measure`.
 
 A pixel is **flagged** if no mix of the references comes within `noise` of both of its readings, as
-with air, fat and metal. Two scans can't expose a fourth material that happens to read like a mix.
+with a pixel that's all air, fat or metal, or with dye that's well over its reference.
 References are **too alike** if that much noise could move a material's share by half or more.
 Accepted ones can still show false dye in a single pixel. With those above, bone can show 0.33% dye
-from rounding alone, 14% with 20 HU of noise, and 49% if you allow 70 HU. So measure a region.
+from rounding alone, 14% with 20 HU of noise, and 49% if you allow 70 HU. Measuring a region
+averages that noise out.
 
 A flagged pixel keeps its high-energy reading when the dye is removed, and **the plain gray view
 doesn't mark it.** At level 40 and width 400, 110% dye (1150, 425) stays white there, exactly like
 bone. So show `maps.dye_free_view`, where it's a pale blue.
+
+## What two scans can't show
+**Where fat, air or metal shares a pixel with other materials, the answer can be wrong, with no flag.**
+Such a pixel can read just like a real mix, even without noise. So bone beside fat or air can show as
+dye, and dye beside metal as bone. With the references above and an allowance of 20 HU:
+
+| The pixel | Its readings | What it's solved as |
+|-|-|-|
+| Marrow, of 20% bone and 80% fat | (222, 116) | 10% dye and 5% bone |
+| A sinus wall, of 70% bone and 30% air | (785, 330) | 59% dye and 10% bone |
+| 30% dye, with a twentieth of metal | (486, 291) | 29% bone and no dye |
+
+This isn't noise, so **neither smoothing nor measuring a region removes it.**
 
 ## The dye's color
 The overlay uses gray for no dye and blue for a flag, so dye can't have those colors.
@@ -98,6 +112,9 @@ The overlay uses gray for no dye and blue for a flag, so dye can't have those co
 - **A blue fails with `:like_flags`,** since fat and metal would look like dye. That's any hue above
   195 degrees and below 255. (0, 192, 255) and (64, 0, 255) are just outside, so they're accepted, as
   are cyan, purple and magenta.
+
+**A dye window whose black is below 0 tints pixels that have no dye.** That's easy to ask for by level
+and width, as in `Window.centered(1000, 4000)`, so keep its black at 0 or above.
 
 ## Smoothing
 Separating magnifies noise. With the references above, a deviation of 15 HU in the scans becomes

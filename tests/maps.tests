@@ -1,5 +1,5 @@
 import random
-import twoenergy { Calibration, Reading, Slice, Window }
+import twoenergy { Calibration, Reading, Slice, Smoothing, Window }
 import ./samples { any_calibration, borderline_reading, reading, typical, widest }
 
 test "bone, dye, tissue and air each go to the right maps" {
@@ -11,6 +11,20 @@ test "bone, dye, tissue and air each go to the right maps" {
   expect maps.dye.values == [0, 3000, 0, 0]
   expect maps.without_dye.values == [212, 40, 40, -990]
   expect maps.flags == [false, false, false, true]
+}
+
+test "fat, air or metal in part of a pixel passes for a mix, even when smoothed and measured" {
+  // Marrow, a sinus wall, and 30% dye with a twentieth of metal.
+  (low_hu, high_hu, bone, dye) =
+    each((222, 116, 472, 1013), (785, 330, 978, 5884), (486, 291, 2937, -46))
+  (low, high) =
+    (Slice(3, 3, List.filled(9, i16(low_hu))), Slice(3, 3, List.filled(9, i16(high_hu))))
+  maps = Calibration(typical, 20).separate(low, high)
+  expect not maps.flags.has(true)
+  expect maps.bone.values == [i16(bone); 9] and maps.dye.values == [i16(dye); 9]
+
+  expect Calibration(typical, 20).separate_smoothed(low, high, Smoothing(3, 20)) == maps
+  expect maps.measure(:mask(List.filled(9, true))).amounts?.dye_percent.mean == F64(dye) / 100.0
 }
 
 test "a map is read and drawn as a scan of the same values is" {

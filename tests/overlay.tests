@@ -69,6 +69,11 @@ test "the dye window takes a chosen color from clear to solid" {
     == [(40, 40, 40), (212, 212, 212), (40, 40, 40), (212, 212, 212), (255, 255, 0)]
 }
 
+test "a dye window whose black is below 0 tints tissue" {
+  overlay = row().dye_overlay(Window(0, 255), Window.centered(1000, 4000))
+  expect colors_of(overlay)[0] == (94, 63, 30)
+}
+
 test "choosing orange is the same as giving no color" {
   orange = drawn(row(), DyeColor(255, 130, 0))
   expect orange == [(40, 40, 40), (212, 212, 212), (166, 93, 16), (237, 164, 87), (255, 130, 0)]
