@@ -4,7 +4,7 @@ Slice.new(number, number, values)
 Window.new(number, number + 1)
 Window.centered(number, number)
 Smoothing.new(number, number)
-DyeColor.new(number, number, number - 1)
+DyeColor.new(number + 47, number, number - 1)
 calibration(value).solve(Reading { low: value, high: value })
 calibration(value).separate(slice(values), slice(values))
 calibration(value).separate_plain(slice(values), slice(values))
@@ -20,7 +20,7 @@ maps(values).dye.get(number, number)
 maps(values).dye.gray_view(window(value))
 maps(values).dye_free_view(window(value))
 maps(values).dye_overlay(window(value), window(value))
-maps(values).dye_overlay(window(value), window(value), DyeColor(number, number, number - 1))
+maps(values).dye_overlay(window(value), window(value), DyeColor(number + 47, number, number - 1))
 maps(values).measure(:rectangle(rectangle))
 maps(values).measure(:circle(circle))
 maps(values).measure(:mask(mask))
