@@ -101,7 +101,8 @@ dye, and dye beside metal as bone. With the references above and an allowance of
 | A sinus wall, of 70% bone and 30% air | (785, 330) | 59% dye and 10% bone |
 | 30% dye, with a twentieth of metal | (486, 291) | 29% bone and no dye |
 
-This isn't noise, so **neither smoothing nor measuring a region removes it.**
+This isn't noise, so **neither smoothing nor measuring a region removes it.** The same goes for any
+other material that happens to read like a mix.
 
 ## The dye's color
 The overlay uses gray for no dye and blue for a flag, so dye can't have those colors.
@@ -255,5 +256,5 @@ is a dark blue, much like a flag.
 - That a new program with an empty cache can add the package, and be released with any of its calls
   even if it forbids panics. test/new_user.sh and test/no_panic.sh release the example above, and
   test/every_call.sh releases all of the calls together. slow/each_call.sh releases each one alone.
-  That takes eight minutes, so run it by hand after you change a proof.
+  That takes up to 16 minutes, so run it by hand after you change a proof.
 - The demo. Nothing is proved about it or the benchmarks.
