@@ -1,8 +1,12 @@
 import random
 import twoenergy { Calibration, Maps, Slice, Smoothing, Window }
-import ./samples { any_calibration, borderline_reading, colors_of, typical }
+import ./colors { colors_of }
+import ./made_up { any_calibration, borderline_scans }
+import ./samples { typical }
 
-fn drawn(maps: Maps, window: Window) -> List<(u8, u8, u8)> { colors_of(maps.dye_free_view(window)) }
+fn dye_free_colors(maps: Maps, window: Window) -> List<(u8, u8, u8)> {
+  colors_of(maps.dye_free_view(window))
+}
 
 test "dye that's stronger than its reference doesn't look like bone" {
   // Tissue, 20% bone, 100% dye, 110% dye, 100% bone and air.
@@ -11,7 +15,7 @@ test "dye that's stronger than its reference doesn't look like bone" {
   maps = Calibration(typical, 20).separate(low, high)
   window = Window.centered(40, 400)
   expect maps.without_dye.gray_view(window).pixels == [127, 237, 127, 255, 255, 0]
-  expect drawn(maps, window) == [
+  expect dye_free_colors(maps, window) == [
     (127, 127, 127),
     (237, 237, 237),
     (127, 127, 127),
@@ -24,17 +28,15 @@ test "dye that's stronger than its reference doesn't look like bone" {
 test "smoothed maps have their flags marked too" {
   (low, high) = (Slice(3, 1, [42, 58, 1150]), Slice(3, 1, [44, 36, 425]))
   maps = Calibration(typical, 20).separate_smoothed(low, high, Smoothing(3, 20))
-  expect drawn(maps, Window(0, 255)) == [(40, 40, 40), (40, 40, 40), (184, 197, 238)]
+  expect dye_free_colors(maps, Window(0, 255)) == [(40, 40, 40), (40, 40, 40), (184, 197, 238)]
 }
 
 test "a pixel is gray exactly when it isn't flagged" (seed: u32, size: u8, level: i8, width: u16) {
   var rng = random.new(seed)
   calibration = any_calibration(edit rng)
-  readings = List.filled_by(Int(size) + 1, _ => borderline_reading(edit rng, calibration))
-  low = Slice(1, readings.size, readings.map(reading => reading.low))
-  high = Slice(1, readings.size, readings.map(reading => reading.high))
+  (low, high) = borderline_scans(edit rng, calibration, 1, Int(size) + 1)
   maps = calibration.separate(low, high)
 
-  colors = drawn(maps, Window.centered(level, 1 + width / 2))
+  colors = dye_free_colors(maps, Window.centered(level, 1 + width / 2))
   expect colors.map(((red, green, blue)) => red != green or green != blue) == maps.flags
 }

@@ -1,6 +1,7 @@
 import random
-import twoenergy { Calibration, Reading, Slice, Smoothing, Window }
-import ./samples { any_calibration, borderline_reading, reading, typical, widest }
+import twoenergy { Calibration, Slice, Smoothing, Window }
+import ./made_up { any_calibration, borderline_scans }
+import ./samples { reading, scans_of, typical, widest }
 
 test "bone, dye, tissue and air each go to the right maps" {
   low = Slice(2, 2, [350, 350, 50, -1000])
@@ -45,25 +46,22 @@ test "slices of different shapes are refused, even with as many pixels" {
   expect Calibration(typical, 20).separate_plain(low, high) fails :different_shapes
 }
 
-fn expect_versions_agree(calibration: Calibration, pixels: [Reading]) {
-  low = Slice(pixels.size, 1, pixels.map(pixel => pixel.low))
-  high = Slice(pixels.size, 1, pixels.map(pixel => pixel.high))
-  expect calibration.separate(low, high) == calibration.separate_plain(low, high)
+fn expect_versions_agree(calibration: Calibration, pair: (Slice, Slice)) {
+  expect calibration.separate(pair.0, pair.1) == calibration.separate_plain(pair.0, pair.1)
 }
 
 test "SIMD and plain agree near the edge of any triangle, at any width" (seed: u32, width: u8) {
   var rng = random.new(seed)
   calibration = any_calibration(edit rng)
-  pixels = List.filled_by(Int(width) + 1, _ => borderline_reading(edit rng, calibration))
-  expect_versions_agree(calibration, pixels)
+  expect_versions_agree(calibration, borderline_scans(edit rng, calibration, Int(width) + 1, 1))
 }
 
 test "SIMD and plain agree on extreme readings" (seed: u32) {
   var rng = random.new(seed)
   values = [-32768, -12000, -11999, -8000, 0, 8000, 11999, 12000, 32767]
   pixels = values.flat_map(low => values.map(high => reading(low, high)))
-  expect_versions_agree(any_calibration(edit rng), pixels)
-  expect_versions_agree(Calibration(widest, 3999), pixels)
+  expect_versions_agree(any_calibration(edit rng), scans_of(pixels.size, pixels))
+  expect_versions_agree(Calibration(widest, 3999), scans_of(pixels.size, pixels))
 }
 
 test "SIMD and plain agree on several bands, with one mix anywhere in the air" {
@@ -72,5 +70,5 @@ test "SIMD and plain agree on several bands, with one mix anywhere in the air" {
     if i % 129 == 0 { reading(350, 212) } else { reading(-1000, -1000 + i % 7) }
   })
 
-  expect_versions_agree(Calibration(typical, 20), pixels)
+  expect_versions_agree(Calibration(typical, 20), scans_of(pixels.size, pixels))
 }

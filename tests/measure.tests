@@ -2,7 +2,8 @@ import random
 import twoenergy {
   Calibration, Circle, Maps, Rectangle, Region, Slice, Smoothing, Statistics, Window,
 }
-import ./samples { any_calibration, borderline_reading, typical }
+import ./made_up { any_calibration, any_region, borderline_scans }
+import ./samples { typical }
 
 fn rectangle(left: i32, top: i32, width: i32, height: i32) -> Region {
   :rectangle(Rectangle { left, top, width, height })
@@ -93,24 +94,12 @@ test "drawing at any contrast leaves a measurement as it was" (level: i8, width:
   expect maps.measure(rectangle(0, 0, 2, 2)) == before
 }
 
-const columns = 23
-const rows = 9
-
-fn selects(region: Region, x: Int, y: Int) -> Bool {
+fn selects(region: Region, width: Size, i: Int) -> Bool {
+  (x, y) = (i % width, i / width)
   match region {
     :rectangle(r) => r.left <= x < r.left + r.width and r.top <= y < r.top + r.height
     :circle(c) => F64(x - c.x).hypot(F64(y - c.y)) <= F64(c.radius) + 1e-9
-    :mask(mask) => mask[y * columns + x]
-  }
-}
-
-fn any_region(edit rng: random.Rng) -> Region {
-  x = i32(rng.between(-8, columns + 3))
-  y = i32(rng.between(-8, rows + 3))
-  match rng.below(3) {
-    0 => rectangle(x, y, i32(rng.between(-1, 35)), i32(rng.between(-1, 20)))
-    1 => :circle(Circle { x, y, radius: i32(rng.between(-1, 16)) })
-    else => :mask(List.filled_by(columns * rows, _ => rng.chance(0.6)))
+    :mask(mask) => mask[i]
   }
 }
 
@@ -125,14 +114,15 @@ fn expect_statistics(actual: Statistics, pixels: [i16], positions: [Int], unit: 
 test "any region measures as a count of its pixels one by one does" (seed: u32) {
   var rng = random.new(seed)
   calibration = any_calibration(edit rng)
-  readings = List.filled_by(columns * rows, _ => borderline_reading(edit rng, calibration))
-  low = Slice(columns, rows, readings.map(reading => reading.low))
-  high = Slice(columns, rows, readings.map(reading => reading.high))
+  (low, high) = borderline_scans(edit rng, calibration, 23, 9)
   maps = calibration.separate(low, high)
+  for _ in 0..4 {
+    expect_measured(low, maps, any_region(edit rng, low.width, low.height))
+  }
+}
 
-  region = any_region(edit rng)
-  selected =
-    List.filled_by(columns * rows, i => i).filter(i => selects(region, i % columns, i / columns))
+fn expect_measured(low: Slice, maps: Maps, region: Region) {
+  selected = List.filled_by(low.values.size, i => i).filter(i => selects(region, low.width, i))
   if selected.is_empty() {
     expect maps.measure(region) fails :no_pixels
     expect low.measure(region) fails :no_pixels

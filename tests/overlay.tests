@@ -1,6 +1,8 @@
 import random
 import twoenergy { Calibration, ColorImage, DyeColor, Maps, Slice, Smoothing, Window }
-import ./samples { any_calibration, borderline_reading, colors_of, typical }
+import ./colors { colors_of }
+import ./made_up { any_calibration, borderline_scans }
+import ./samples { typical }
 
 test "bone is gray, dye is orange by its share, and air is blue" {
   low = Slice(2, 2, [350, 350, 650, -1000])
@@ -14,15 +16,13 @@ test "bone is gray, dye is orange by its share, and air is blue" {
 test "only dye is orange, and only flags are blue" (seed: u32, width: u8, dye_from: i8) {
   var rng = random.new(seed)
   calibration = any_calibration(edit rng)
-  readings = List.filled_by(Int(width) + 1, _ => borderline_reading(edit rng, calibration))
-  low = Slice(1, readings.size, readings.map(reading => reading.low))
-  high = Slice(1, readings.size, readings.map(reading => reading.high))
+  (low, high) = borderline_scans(edit rng, calibration, 1, Int(width) + 1)
   maps = calibration.separate(low, high)
 
   window = Window(-100, 100)
   grays = maps.without_dye.gray_view(window).pixels
   overlay = maps.dye_overlay(window, Window(dye_from, 200))
-  expect overlay.width == 1 and overlay.height == readings.size
+  expect overlay.width == 1 and overlay.height == Int(width) + 1
   for i, is_flagged in maps.flags {
     [red, green, blue, alpha] = overlay.pixels[4 * i..4 * i + 4] else panic("four bytes")
     expect alpha == 255
@@ -43,7 +43,7 @@ fn row() -> Maps {
   Calibration(typical, 20).separate(low, high)
 }
 
-fn drawn(maps: Maps, color: DyeColor) -> List<(u8, u8, u8)> {
+fn overlay_colors(maps: Maps, color: DyeColor) -> List<(u8, u8, u8)> {
   colors_of(maps.dye_overlay(Window(0, 255), Window(0, 5100), color))
 }
 
@@ -53,11 +53,11 @@ test "the same maps are drawn in one color and then another, and measure the sam
   amounts = before.amounts else panic("the row is of mixes")
   expect amounts.bone_percent.mean == 8.0 and amounts.dye_percent.mean == 32.0
 
-  green = drawn(maps, DyeColor(0, 255, 0))
+  green = overlay_colors(maps, DyeColor(0, 255, 0))
   expect green == [(40, 40, 40), (212, 212, 212), (16, 166, 16), (87, 237, 87), (0, 255, 0)]
-  other = drawn(maps, DyeColor(200, 30, 60))
+  other = overlay_colors(maps, DyeColor(200, 30, 60))
   expect other == [(40, 40, 40), (212, 212, 212), (134, 34, 52), (205, 105, 123), (200, 30, 60)]
-  expect drawn(maps, DyeColor(0, 255, 0)) == green
+  expect overlay_colors(maps, DyeColor(0, 255, 0)) == green
 
   expect maps == row()
   expect maps.measure(:mask(List.filled(5, true))) == before
@@ -75,7 +75,7 @@ test "a dye window whose black is below 0 tints tissue" {
 }
 
 test "choosing orange is the same as giving no color" {
-  orange = drawn(row(), DyeColor(255, 130, 0))
+  orange = overlay_colors(row(), DyeColor(255, 130, 0))
   expect orange == [(40, 40, 40), (212, 212, 212), (166, 93, 16), (237, 164, 87), (255, 130, 0)]
   expect colors_of(row().dye_overlay(Window(0, 255), Window(0, 5100))) == orange
 }
@@ -84,12 +84,12 @@ test "smoothed maps are drawn in a chosen color" {
   (low, high) = (Slice(1, 3, [50, 90, 130]), Slice(1, 3, [40, 54, 68]))
   maps = Calibration(typical, 20).separate_smoothed(low, high, Smoothing(2, 40))
   expect maps.dye.values == [200, 400, 600]
-  expect drawn(maps, DyeColor(255, 0, 0)) == [(48, 38, 38), (57, 37, 37), (65, 35, 35)]
+  expect overlay_colors(maps, DyeColor(255, 0, 0)) == [(48, 38, 38), (57, 37, 37), (65, 35, 35)]
 }
 
 test "air and metal stay blue in any color" {
   (low, high) = (Slice(2, 1, [-1000, 3000]), Slice(2, 1, [-1000, 3000]))
   color = DyeColor(each(0, 200), 255, each(0, 255))
-  expect drawn(Calibration(typical, 20).separate(low, high), color)
+  expect overlay_colors(Calibration(typical, 20).separate(low, high), color)
     == [(9, 22, 63), (184, 197, 238)]
 }

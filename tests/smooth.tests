@@ -1,15 +1,6 @@
 import random
 import twoenergy { Calibration, Maps, Rectangle, Slice, Smoothing, SmoothingError }
-import ./samples { typical, widest }
-
-// Each pixel is its low and its high reading.
-fn scans(width: Size, pixels: [(i16, i16)]) -> (Slice, Slice) {
-  height = pixels.size / width
-  (
-    Slice(width, height, pixels.map(pixel => pixel.0)),
-    Slice(width, height, pixels.map(pixel => pixel.1)),
-  )
-}
+import ./samples { scans, typical, widest }
 
 fn unsmoothed(pair: (Slice, Slice), noise: i16 = 20) -> Maps {
   Calibration(typical, noise).separate(pair.0, pair.1)

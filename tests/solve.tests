@@ -1,7 +1,8 @@
 import random
 import twoenergy { Calibration, Mix, Reading, References }
+import ./made_up { any_calibration, any_reading, borderline_reading }
 import ./model
-import ./samples { any_calibration, any_reading, borderline_reading, reading, typical, widest }
+import ./samples { reading, typical, widest }
 
 test "each reference is all of its own material" {
   calibration = Calibration(typical, 20)
