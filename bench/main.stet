@@ -1,27 +1,17 @@
 // Times each step on one slice of the usual size.
-import random
-import twoenergy { Calibration, Circle, DyeColor, Reading, References, Slice, Smoothing, Window }
+import twoenergy { Calibration, Circle, DyeColor, Smoothing, Window }
 import extra/timing
+import ../tests/samples { typical }
+import ./noise { noisy_slice }
 
 const side = 512
 
-fn noisy_slice(seed: Int, least: Int, most: Int) -> Slice {
-  var rng = random.new(seed)
-  Slice(side, side, List.filled_by(side * side, _ => i16(rng.between(least, most))))
-}
-
 fn main() {
-  references = References {
-    tissue: Reading { low: 50, high: 40 },
-    bone: Reading { low: 1550, high: 900 },
-    dye: Reading { low: 1050, high: 390 },
-  }
-
-  low = noisy_slice(1, 500, 800)
-  high = noisy_slice(2, 250, 350)
-  calibrations = timing.inputs([Calibration(references, 20)])
+  low = noisy_slice(side, side, 1, 500, 800)
+  high = noisy_slice(side, side, 2, 250, 350)
+  calibrations = timing.inputs([Calibration(typical, 20)])
   windows = timing.inputs([Window.centered(600, 400)])
-  maps = Calibration(references, 20).separate(low, high)
+  maps = Calibration(typical, 20).separate(low, high)
   dye_window = Window(1000, 6000)
   red = DyeColor(200, 30, 60)
   circles = timing.inputs([Circle { x: 256, y: 256, radius: 256 }])

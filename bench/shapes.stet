@@ -1,28 +1,16 @@
 // Times slices that are unlike a study: tiny, thin or huge, and with no air to skip.
-import random
-import twoenergy {
-  Calibration, Circle, Reading, Rectangle, References, Region, Slice, Smoothing, Window,
-}
+import twoenergy { Calibration, Circle, Rectangle, Region, Smoothing, Window }
 import extra/timing
-
-fn noisy(width: Size, height: Size, seed: Int, least: Int, most: Int) -> Slice {
-  var rng = random.new(seed)
-  Slice(width, height, List.filled_by(width * height, _ => i16(rng.between(least, most))))
-}
+import ../tests/samples { typical }
+import ./noise { noisy_slice }
 
 fn main() {
-  references = References {
-    tissue: Reading { low: 50, high: 40 },
-    bone: Reading { low: 1550, high: 900 },
-    dye: Reading { low: 1050, high: 390 },
-  }
-
   for (width, height) in [(3, 2), (150, 150), (1, 262_144), (4096, 4096)] {
-    low = noisy(width, height, 1, 500, 800)
-    high = noisy(width, height, 2, 250, 350)
-    calibrations = timing.inputs([Calibration(references, 20)])
+    low = noisy_slice(width, height, 1, 500, 800)
+    high = noisy_slice(width, height, 2, 250, 350)
+    calibrations = timing.inputs([Calibration(typical, 20)])
     windows = timing.inputs([Window.centered(600, 400)])
-    maps = Calibration(references, 20).separate(low, high)
+    maps = Calibration(typical, 20).separate(low, high)
     dye_window = Window(1000, 6000)
     circles = timing.inputs([Circle { x: 1, y: i32(height / 2), radius: i32(height / 2) }])
     columns = timing.inputs([Rectangle { left: 0, top: 0, width: 1, height: i32(height) }])

@@ -4,6 +4,7 @@ import random
 import twoenergy {
   Calibration, Circle, Maps, Reading, Rectangle, References, Region, Slice, Window,
 }
+import ../tests/samples { typical }
 
 const side = 512
 const slice_count = 300
@@ -64,11 +65,13 @@ fn Stopwatch.lap(edit self, step: Step) {
   @last = now
 }
 
+// The usual references, moved a little in each round.
 fn calibration(round: Int) -> Calibration {
+  References { tissue, bone, dye } = typical
   references = References {
-    tissue: Reading { low: 50, high: 40 },
-    bone: Reading { low: i16(1550 + 2 * round), high: i16(900 + round) },
-    dye: Reading { low: i16(1050 + 3 * round), high: i16(390 + round) },
+    tissue,
+    bone: Reading { low: i16(bone.low + 2 * round), high: i16(bone.high + round) },
+    dye: Reading { low: i16(dye.low + 3 * round), high: i16(dye.high + round) },
   }
 
   Calibration(references, 20)

@@ -2,14 +2,12 @@
 // slice, and a sample of all the others. It panics at the first answer that isn't the plain one.
 import parallel
 import tasks
-import twoenergy { Calibration, Maps, Reading, Rectangle, References, Slice, Window }
+import twoenergy { Calibration, Maps, Rectangle, References, Slice, Window }
 import ./compare
+import ./samples { typical, widest }
 
 fn main() {
-  typical = references((50, 40), (1550, 900), (1050, 390))
-  mirrored = references((50, 40), (1050, 390), (1550, 900))
-  widest = references((-8000, -8000), (8000, 8000), (8000, -8000))
-
+  mirrored = References { ..typical, bone: typical.dye, dye: typical.bone }
   sweep(Calibration(typical, 20), 4096, step => step - 1024)
   sweep(Calibration(mirrored, 70), 4096, step => step - 1024)
 
@@ -28,14 +26,6 @@ fn main() {
 
   // The proofs assume that nothing is canceled. A canceled task mustn't get half of an answer.
   tasks.limit_waits(0s, () => compare.with_plain(3, 512, 512))
-}
-
-fn references(tissue: (i16, i16), bone: (i16, i16), dye: (i16, i16)) -> References {
-  References {
-    tissue: Reading { low: tissue.0, high: tissue.1 },
-    bone: Reading { low: bone.0, high: bone.1 },
-    dye: Reading { low: dye.0, high: dye.1 },
-  }
 }
 
 fn sweep(calibration: Calibration, side: Size, reading_at: fn(Int) -> Int) {
