@@ -82,7 +82,7 @@ A scan is a `Slice`, and each map is a `MaterialMap`. Both have `width`, `height
 A pixel is **flagged** if no mix of the references comes within `noise` of both of its readings, as
 with a pixel that's all air, fat or metal, or with dye that's well over its reference.
 References are **too alike** if that much noise could move a material's share by half or more.
-Accepted ones can still show false dye in a single pixel. With those above, bone can show 0.33% dye
+Accepted ones can still show false dye in a single pixel. With those above, bone can show 0.35% dye
 from rounding alone, 14% with 20 HU of noise, and 49% if you allow 70 HU. Measuring a region
 averages that noise out.
 

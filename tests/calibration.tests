@@ -40,3 +40,16 @@ test "a reference or an allowance that's out of range is refused" {
   expect Calibration(References { ..typical, bone }, 1) fails :reference_out_of_range
   expect Calibration(typical, each(0, -5)) fails :noise_too_small
 }
+
+fn refusal(dye: Reading, noise: i16) -> Text {
+  _ = Calibration(References { ..typical, dye }, noise) catch error { return "{error}" }
+  "accepted"
+}
+
+test "a refusal names the range first, then the allowance, and then the likeness" {
+  expect refusal(reading(8001, 390), 0) == "a reference is outside -8000 to 8000 HU"
+  expect refusal(typical.bone, 0)
+    == "the noise allowance must be at least 1 HU, since readings are rounded"
+  expect refusal(typical.bone, 1)
+    == "the reference materials are too alike to separate at this much noise"
+}

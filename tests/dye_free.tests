@@ -2,7 +2,7 @@ import random
 import twoenergy { Calibration, Maps, Slice, Smoothing, Window }
 import ./colors { colors_of }
 import ./made_up { any_calibration, borderline_scans }
-import ./samples { typical }
+import ./samples { scans, typical }
 
 fn dye_free_colors(maps: Maps, window: Window) -> List<(u8, u8, u8)> {
   colors_of(maps.dye_free_view(window))
@@ -23,6 +23,13 @@ test "dye that's stronger than its reference doesn't look like bone" {
     (255, 255, 255),
     (9, 22, 63),
   ]
+}
+
+test "flags are marked at both ends of the scale" {
+  (low, high) = scans(2, [(350, 145), (1150, 425)])
+  maps = Calibration(typical, 20).separate(low, high)
+  expect dye_free_colors(maps, Window(32_766, 32_767)) == [(0, 0, 0), (9, 22, 63)]
+  expect dye_free_colors(maps, Window(-32_768, -32_767)) == [(255, 255, 255), (184, 197, 238)]
 }
 
 test "smoothed maps have their flags marked too" {

@@ -1,4 +1,4 @@
-import twoenergy { GrayImage, Slice, Window }
+import twoenergy { GrayImage, Slice, Window, WindowError }
 
 test "a window spreads its range from black to white" {
   slice = Slice(3, 2, [-1000, -160, -60, 41, 240, 3000])
@@ -8,6 +8,13 @@ test "a window spreads its range from black to white" {
 
 test "the narrowest window is a threshold" {
   expect Slice(4, 1, [6, 7, 8, 9]).gray_view(Window.centered(7, 1)).pixels == [0, 0, 255, 255]
+}
+
+test "an odd width has its extra unit above the level" {
+  expect Window.centered(-600, 1501) == Window(-1350, 151)
+  expect Window.centered(-1, 65_535) == Window(-32_768, 32_767)
+  expect Window.centered(0, 65_535) fails :out_of_range
+  expect "{WindowError.out_of_range}" == "a window must be within -32768 to 32767"
 }
 
 test "a window that's empty, backward or off the scale is refused" {

@@ -1,7 +1,7 @@
 import random
 import twoenergy { Calibration, Slice, Smoothing, Window }
 import ./made_up { any_calibration, borderline_scans }
-import ./samples { reading, scans_of, typical, widest }
+import ./samples { reading, scans, scans_of, typical, widest }
 
 test "bone, dye, tissue and air each go to the right maps" {
   low = Slice(2, 2, [350, 350, 50, -1000])
@@ -26,6 +26,19 @@ test "fat, air or metal in part of a pixel passes for a mix, even when smoothed 
 
   expect Calibration(typical, 20).separate_smoothed(low, high, Smoothing(3, 20)) == maps
   expect maps.measure(:mask(List.filled(9, true))).amounts?.dye_percent.mean == F64(dye) / 100.0
+}
+
+test "rounded bone has its trace of dye in the maps, and no flag" {
+  (low, high) = scans(1, [(81, 57)])  // This is 2.034% bone.
+  maps = Calibration(typical, 20).separate(low, high)
+  expect maps.flags == [false]
+  expect maps.bone.values == [184] and maps.dye.values == [35] and maps.without_dye.values == [56]
+}
+
+test "the dye map's gray view doesn't mark flags" {
+  (low, high) = scans(3, [(50, 40), (-1000, -1000), (350, 145)])
+  maps = Calibration(typical, 20).separate(low, high)
+  expect maps.dye.gray_view(Window(-1000, 4100)).pixels == [50, 50, 200]
 }
 
 test "a map is read and drawn as a scan of the same values is" {

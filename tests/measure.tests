@@ -1,9 +1,9 @@
 import random
 import twoenergy {
-  Calibration, Circle, Maps, Rectangle, Region, Slice, Smoothing, Statistics, Window,
+  Calibration, Circle, Maps, Rectangle, Region, RegionError, Slice, Smoothing, Statistics, Window,
 }
 import ./made_up { any_calibration, any_region, borderline_scans }
-import ./samples { typical }
+import ./samples { scans, typical }
 
 fn rectangle(left: i32, top: i32, width: i32, height: i32) -> Region {
   :rectangle(Rectangle { left, top, width, height })
@@ -56,6 +56,46 @@ test "air is left out of smoothed maps" {
 
   dye = maps.measure(rectangle(0, 0, 1, 4)).amounts?.dye_percent else panic("three are mixes")
   expect (dye.mean, dye.least, dye.most) == (4.0, 2.0, 6.0)
+}
+
+test "shares below 0% and above 100% aren't cut off" {
+  (low, high) = scans(2, [(1070, 370), (1030, 410)])
+  maps = Calibration(typical, 20).separate(low, high)
+  expect maps.bone.values == [-806, 806]
+  expect maps.dye.values == [11_409, 8591]
+  expect maps.without_dye.values == [-29, 109]
+
+  amounts = maps.measure(rectangle(0, 0, 2, 1)).amounts else panic("both pixels are mixes")
+  expect amounts.bone_percent == Statistics { mean: 0.0, deviation: 8.06, least: -8.06, most: 8.06 }
+  expect amounts.dye_percent
+    == Statistics { mean: 100.0, deviation: 14.09, least: 85.91, most: 114.09 }
+  expect amounts.without_dye_hu
+    == Statistics { mean: 40.0, deviation: 69.0, least: -29.0, most: 109.0 }
+}
+
+test "a copy of a map is a scan, so its flagged pixels are measured" {
+  (low, high) = scans(2, [(350, 145), (-1000, -1000)])
+  maps = Calibration(typical, 20).separate(low, high)
+  row = rectangle(0, 0, 2, 1)
+  of_copy = Slice(2, 1, maps.without_dye.values).measure(row)
+  expect of_copy.mean == -480.0 and of_copy.deviation == 520.0
+
+  measured = maps.measure(row)
+  expect measured.pixels == 2 and measured.flagged == 1
+  expect measured.amounts?.without_dye_hu.mean == 40.0
+}
+
+test "a circle whose center is off a scan measures the pixels that are on it" {
+  found = Slice(3, 2, [1, 2, 3, 4, 5, 6]).measure(:circle(Circle { x: -1, y: 0, radius: 2 }))
+  expect (found.mean, found.least, found.most) == (7.0 / 3.0, 1.0, 4.0)
+}
+
+test "an empty mask is refused for its size before it's refused for having no pixels" {
+  scan = Slice(3, 2, [1, 2, 3, 4, 5, 6])
+  expect scan.measure(:mask(List.filled(5, false))) fails :wrong_mask_size
+  expect scan.measure(:mask(List.filled(6, false))) fails :no_pixels
+  expect "{RegionError.wrong_mask_size}" == "a mask must have one item for each pixel of the slice"
+  expect "{RegionError.no_pixels}" == "the region has no pixel of the slice"
 }
 
 test "a region with no pixels, or a mask for another slice, is refused" {

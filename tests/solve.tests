@@ -112,6 +112,22 @@ test "bone whose readings were rounded shows a trace of dye" {
   }
 }
 
+test "rounding alone never shows more than 0.35% dye in bone" {
+  // From tissue to bone in these steps, each HU is 86 steps on one scan and 150 on the other. So
+  // they give every pair of rounded readings.
+  steps = 2 * 1500 * 43
+  calibration = Calibration(typical, 20)
+  var most: u16 = 0, last = typical.bone
+  for step in 0..=steps {
+    pixel = reading(50 + (step + 43) / 86, 40 + (step + 75) / 150)
+    if pixel == last { continue }
+    last = pixel
+    most = max(most, (calibration.solve(pixel) else panic("bone is a mix")).dye.abs())
+  }
+
+  expect most == 35
+}
+
 test "the worst noise that's allowed shows as dye in bone, and isn't flagged" {
   (noise, dye) = each((20, 1409), (70, 4931))
   mix = Calibration(typical, i16(noise)).solve(reading(800 + noise, 470 - noise))
