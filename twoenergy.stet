@@ -10,7 +10,8 @@ import masks
 import parallel
 import cpu/simd512
 
-part calibration, solve, shape, slice, block, material_map, maps, vector, gray, overlay, region
-part lanes, measure, laws, smooth, smooth_lanes, smooth_laws, dye_color
+part calibration, solve, shape, slice, material_map, maps, gray, overlay, region
+part measure, laws, smooth, smooth_laws, dye_color
+part simd/block, simd/separate, simd/smooth, simd/gray, simd/measure
 part proofs/flags, proofs/refusal, proofs/shares, proofs/regions, proofs/totals, proofs/partners
 part proofs/means

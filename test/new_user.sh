@@ -6,4 +6,4 @@ release_example
 
 # A guard that's left on the lanes can't fail, but it slows every measurement.
 stet check -v deps/scans.twoenergy/twoenergy.stet > "$work/guards" 2>&1
-if grep 'lanes\.stet' "$work/guards"; then exit 1; fi
+if grep -E 'simd/(measure|smooth)\.stet' "$work/guards"; then exit 1; fi

@@ -54,3 +54,10 @@ inline fn bits_at(bools: [Bool], start: Size) -> u32 {
 
   bits
 }
+
+// An empty list that can grow to `capacity` items without allocating again.
+fn with_room<T: Plain>(capacity: Size) -> List<T> {
+  var list = List<T>()
+  list.reserve(capacity)
+  list
+}

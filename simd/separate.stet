@@ -238,9 +238,3 @@ inline fn Solver.solve(self, low: i16, high: i16) -> (i16, i16, i16, Bool) {
 inline fn nearest_in_lane(value: F32) -> i16 {
   i16(value.round_half_even().to_int_clamped(-32_768, 32_767))
 }
-
-fn with_room<T: Plain>(capacity: Size) -> List<T> {
-  var list = List<T>()
-  list.reserve(capacity)
-  list
-}
