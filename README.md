@@ -175,8 +175,7 @@ on an AMD EPYC. They include separating. The plain version takes about 80 ms at 
 | One core, AVX-512 | 2.2 ms | 3.4 ms | 12 ms |
 
 ## What's proved
-The claims are beside the code. laws.stet has those about real mixes, and smooth_laws.stet those about
-smoothed maps. proofs/ has their lemmas.
+Each call's own claims are beside its code, and laws/ has the other promises. proofs/ has their lemmas.
 
 **Every call**
 - No call panics, and separating, smoothing, drawing and measuring always end. Running out of memory

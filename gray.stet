@@ -62,17 +62,6 @@ pub inline fn Window.gray(self, value: i16) -> u8 {
   u8((steps * gray_per_step + (1 << 23)) >> 24)
 }
 
-proof fn fraction_is_close(span: Int, steps: Int, fraction: Int) {
-  require 1 <= span <= 65_535, 0 <= steps <= span, fraction == (255 << 24) / span
-
-  spec shade = (steps * fraction + (1 << 23)) / (1 << 24)
-  claim -51 * span <= 100 * (shade * span - 255 * steps) <= 51 * span
-
-  shortfall = (255 << 24) - fraction * span
-  prove 0 <= shortfall < span
-  prove 0 <= steps * shortfall <= 65_535 * span
-}
-
 // One byte for each pixel, row by row from the top left.
 pub data GrayImage { width: Size, height: Size, pixels: List<u8> }
 
@@ -93,16 +82,4 @@ pub fn MaterialMap.gray_view(self, window: Window) -> GrayImage {
 
 spec fn GrayImage.shows(self, values: [i16], window: Window) -> Bool {
   @pixels.size == values.size and every i, value in values { @pixels[i] == window.gray(value) }
-}
-
-pub proof fn higher_is_never_darker(slice: Slice, window: Window, a: Size, b: Size) {
-  require a < slice.values.size, b < slice.values.size, slice.values[a] <= slice.values[b]
-
-  claim slice.gray_view(window).pixels[a] <= slice.gray_view(window).pixels[b]
-}
-
-pub proof fn higher_is_never_darker_in_a_map(map: MaterialMap, window: Window, a: Size, b: Size) {
-  require a < map.values.size, b < map.values.size, map.values[a] <= map.values[b]
-
-  claim map.gray_view(window).pixels[a] <= map.gray_view(window).pixels[b]
 }

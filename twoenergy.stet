@@ -11,7 +11,8 @@ import parallel
 import cpu/simd512
 
 part calibration, solve, shape, slice, material_map, maps, gray, overlay, region
-part measure, laws, smooth, smooth_laws, dye_color
+part measure, smooth, dye_color
 part simd/block, simd/separate, simd/smooth, simd/gray, simd/measure
+part laws/separating, laws/smoothing, laws/drawing
 part proofs/flags, proofs/refusal, proofs/shares, proofs/regions, proofs/totals, proofs/partners
-part proofs/means
+part proofs/means, proofs/mixes, proofs/shades
