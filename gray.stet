@@ -67,7 +67,7 @@ pub data GrayImage { width: Size, height: Size, pixels: List<u8> }
 
 pub fn Slice.gray_view(self, window: Window) -> GrayImage {
   claim terminates
-  claim result.width == @width and result.height == @height and result.shows(@values, window)
+  claim result.shows(@width, @height, @values, window)
 
   draw_gray(@shape(), @values, window)
 }
@@ -75,11 +75,12 @@ pub fn Slice.gray_view(self, window: Window) -> GrayImage {
 // This doesn't mark flagged pixels, as `Maps.dye_free_view` does.
 pub fn MaterialMap.gray_view(self, window: Window) -> GrayImage {
   claim terminates
-  claim result.width == @width and result.height == @height and result.shows(@values, window)
+  claim result.shows(@width, @height, @values, window)
 
   draw_gray(@shape(), @values, window)
 }
 
-spec fn GrayImage.shows(self, values: [i16], window: Window) -> Bool {
-  @pixels.size == values.size and every i, value in values { @pixels[i] == window.gray(value) }
+spec fn GrayImage.shows(self, width: Size, height: Size, values: [i16], window: Window) -> Bool {
+  (@width, @height, @pixels.size) == (width, height, values.size)
+    and every i, value in values { @pixels[i] == window.gray(value) }
 }

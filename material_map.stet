@@ -10,12 +10,9 @@ pub type MaterialMap {
 
 // Returns none for a pixel that's outside the map.
 pub fn MaterialMap.get(self, x: Int, y: Int) -> i16? {
-  claim (result is none) == (x < 0 or y < 0 or x >= @width or y >= @height)
-  claim every i, value in @values {
-    if (x, y) == (i % @width, i / @width) { result == value }
-  }
+  claim is_value_at(result, x, y, @width, @height, @values)
 
-  @values[try @shape().position(x, y)]
+  @shape().get(@values, x, y)
 }
 
 fn MaterialMap.shape(self) -> Shape { Shape { width: @width, height: @height, size: @values.size } }

@@ -35,12 +35,9 @@ pub fn Slice.new(width: Int, height: Int, take values: List<i16>) -> Slice fails
 
 // Returns none for a pixel that's outside the slice.
 pub fn Slice.get(self, x: Int, y: Int) -> i16? {
-  claim (result is none) == (x < 0 or y < 0 or x >= @width or y >= @height)
-  claim every i, value in @values {
-    if (x, y) == (i % @width, i / @width) { result == value }
-  }
+  claim is_value_at(result, x, y, @width, @height, @values)
 
-  @values[try @shape().position(x, y)]
+  @shape().get(@values, x, y)
 }
 
 fn Slice.shape(self) -> Shape { Shape { width: @width, height: @height, size: @values.size } }

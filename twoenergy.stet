@@ -10,7 +10,7 @@ import masks
 import parallel
 import cpu/simd512
 
-part calibration, solve, shape, slice, material_map, maps, gray, overlay, region
+part calibration, solve, grid, slice, material_map, maps, gray, overlay, region
 part measure, smooth, dye_color
 part simd/block, simd/separate, simd/smooth, simd/gray, simd/measure
 part laws/separating, laws/smoothing, laws/drawing

@@ -2,16 +2,21 @@
 
 part of twoenergy
 
-pub proof fn higher_is_never_darker(slice: Slice, window: Window, a: Size, b: Size) {
-  require a < slice.values.size, b < slice.values.size, slice.values[a] <= slice.values[b]
+// Whether pixel b is at least as bright as pixel a, if its value is at least as high.
+spec fn GrayImage.keeps_order(self, values: [i16], a: Size, b: Size) -> Bool {
+  @pixels.size == values.size
+    and if a < values.size and b < values.size and values[a] <= values[b] {
+      @pixels[a] <= @pixels[b]
+    }
+}
 
-  claim slice.gray_view(window).pixels[a] <= slice.gray_view(window).pixels[b]
+// A scan and a map are different types, so the law is stated for each.
+pub proof fn higher_is_never_darker(slice: Slice, window: Window, a: Size, b: Size) {
+  claim slice.gray_view(window).keeps_order(slice.values, a, b)
 }
 
 pub proof fn higher_is_never_darker_in_a_map(map: MaterialMap, window: Window, a: Size, b: Size) {
-  require a < map.values.size, b < map.values.size, map.values[a] <= map.values[b]
-
-  claim map.gray_view(window).pixels[a] <= map.gray_view(window).pixels[b]
+  claim map.gray_view(window).keeps_order(map.values, a, b)
 }
 
 // Whatever the color and the contrasts, a flagged pixel is never close to an unflagged one.

@@ -30,8 +30,7 @@ inline fn Ramp.gray(self, value: i16) -> Shade {
 fn draw_gray(shape: Shape, values: [i16], window: Window) -> GrayImage {
   require values.size == shape.size
 
-  claim result.width == shape.width and result.height == shape.height
-  claim result.shows(values, window)
+  claim result.shows(shape.width, shape.height, values, window)
 
   ramp = Ramp(window)
   var pixels = List.filled(values.size, u8(0))
