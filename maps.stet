@@ -14,7 +14,12 @@ pub type Maps {
     and without_dye.shape() == bone.shape()
     and flags.size == bone.values.size
 
-fn Maps.shape(self) -> Shape { @bone.shape() }
+// The shape of all three maps and of the flags. Other claims call this, so it has one of its own.
+fn Maps.shape(self) -> Shape {
+  claim result.width == @bone.width and result.height == @bone.height and result.size == @flags.size
+
+  @bone.shape()
+}
 
 // Separates two aligned slices with SIMD.
 pub fn Calibration.separate(self, low: Slice, high: Slice) -> Maps fails SliceError {
@@ -24,7 +29,7 @@ pub fn Calibration.separate(self, low: Slice, high: Slice) -> Maps fails SliceEr
   claim if succeeds { @are_right_maps(result, low, high) }
 
   if low.shape() != high.shape() { fail :different_shapes }
-  solve_in_bands(Solver.new(self), low.values, high.values).into_maps(low)
+  solve_in_bands(Solver.new(self), low.shape(), low.values, high.values).into_maps(low.shape())
 }
 
 // Gives the same answers as `separate`, a pixel at a time.
@@ -34,14 +39,14 @@ pub fn Calibration.separate_plain(self, low: Slice, high: Slice) -> Maps fails S
   claim if succeeds { @are_right_maps(result, low, high) }
 
   if low.shape() != high.shape() { fail :different_shapes }
-  solve_each(self, low.values, high.values).into_maps(low)
+  solve_each(self, low.values, high.values).into_maps(low.shape())
 }
 
-// The claims don't call `shape`, since a slip there would then change them too.
+// This doesn't call `Slice.shape`, since a slip there would then change the claims too.
 spec fn are_aligned(a: Slice, b: Slice) -> Bool { (a.width, a.height) == (b.width, b.height) }
 
 spec fn Maps.are_aligned_with(self, scan: Slice) -> Bool {
-  (@bone.width, @bone.height) == (scan.width, scan.height)
+  (@shape().width, @shape().height) == (scan.width, scan.height)
 }
 
 // Both versions claim this, so they flag exactly the same pixels.
@@ -61,21 +66,21 @@ spec fn Calibration.pixel(self, low: i16, high: i16) -> (i16, i16, i16, Bool) {
 }
 
 // The values of the maps, before they're given a shape.
-data Columns { bone: List<i16>, dye: List<i16>, without_dye: List<i16>, flags: List<Bool> }
+data MapValues { bone: List<i16>, dye: List<i16>, without_dye: List<i16>, flags: List<Bool> }
 
-fn Columns.has_size(self, size: Int) -> Bool {
+fn MapValues.has_size(self, size: Int) -> Bool {
   @bone.size == size and @dye.size == size and @without_dye.size == size and @flags.size == size
 }
 
-spec fn Columns.pixel(self, i: Int) -> (i16, i16, i16, Bool) {
+spec fn MapValues.pixel(self, i: Int) -> (i16, i16, i16, Bool) {
   (@bone[i], @dye[i], @without_dye[i], @flags[i])
 }
 
-fn Columns.into_maps(take self, scan: Slice) -> Maps {
-  require @has_size(scan.values.size)
+fn MapValues.into_maps(take self, shape: Shape) -> Maps {
+  require @has_size(shape.size)
 
-  Slice { width, height, .. } = scan
-  Columns { bone, dye, without_dye, flags } = take self
+  Shape { width, height, .. } = shape
+  MapValues { bone, dye, without_dye, flags } = take self
   Maps {
     bone: MaterialMap { width, height, values: bone },
     dye: MaterialMap { width, height, values: dye },
@@ -84,13 +89,13 @@ fn Columns.into_maps(take self, scan: Slice) -> Maps {
   }
 }
 
-fn solve_each(calibration: Calibration, low: [i16], high: [i16]) -> Columns {
+fn solve_each(calibration: Calibration, low: [i16], high: [i16]) -> MapValues {
   require high.size == low.size
 
   claim result.has_size(low.size)
   claim every i in 0..low.size { result.pixel(i) == calibration.pixel(low[i], high[i]) }
 
-  var out = Columns { bone: [], dye: [], without_dye: [], flags: [] }
+  var out = MapValues { bone: [], dye: [], without_dye: [], flags: [] }
   for i in 0..low.size {
     solved = calibration.solve(Reading { low: low[i], high: high[i] })
     mix = solved else Mix { bone: 0, dye: 0, without_dye: high[i] }

@@ -14,7 +14,7 @@ pub data Amounts { bone_percent: Statistics, dye_percent: Statistics, without_dy
 pub fn Maps.measure(self, region: Region) -> Measurement fails RegionError {
   claim terminates
 
-  spec positions = region.positions(@bone.width, 0, @flags.size)
+  spec positions = region.positions(@shape().width, 0, @flags.size)
   spec unflagged = @unflagged(positions)
   claim if not region.fits(@shape()) {
     fails :wrong_mask_size
@@ -39,7 +39,7 @@ pub fn Maps.measure(self, region: Region) -> Measurement fails RegionError {
 
   var all = MapTotals {}
   for n, part in region.map_parts(@shape(), blocks => @totals(blocks)) {
-    spec done = region.positions(@bone.width, 0, region.part_start(@shape(), n))
+    spec done = region.positions(@shape().width, 0, region.part_start(@shape(), n))
 
     invariant all.are_of(self, done)
 

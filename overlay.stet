@@ -17,7 +17,7 @@ pub fn Maps.dye_overlay(
   spec tint = (Int(color.red), Int(color.green), Int(color.blue))
 
   claim terminates
-  claim result.width == @dye.width and result.height == @dye.height
+  claim result.width == @shape().width and result.height == @shape().height
   claim result.pixels.size == 4 * @flags.size
   claim every i, is_flagged in @flags {
     gray = window.gray(@without_dye.values[i])
@@ -57,7 +57,7 @@ pub fn Maps.dye_overlay(
 // keep their readings, so dye that's stronger than its reference would otherwise look like bone.
 pub fn Maps.dye_free_view(self, window: Window) -> ColorImage {
   claim terminates
-  claim result.width == @dye.width and result.height == @dye.height
+  claim result.width == @shape().width and result.height == @shape().height
   claim result.pixels.size == 4 * @flags.size
   claim every i, is_flagged in @flags {
     gray = window.gray(@without_dye.values[i])
@@ -79,7 +79,7 @@ pub fn Maps.dye_free_view(self, window: Window) -> ColorImage {
 const always_clear = Ramp { black: 32_766, white: 32_767, upper: 0, lower: 0 }
 
 fn Maps.draw(self, palette: Palette) -> ColorImage {
-  claim result.width == @dye.width and result.height == @dye.height
+  claim result.width == @shape().width and result.height == @shape().height
   claim result.pixels.size == 4 * @flags.size
   claim every i, is_flagged in @flags {
     has_color(result.pixels, i, palette.color(@without_dye.values[i], @dye.values[i], is_flagged))
@@ -96,7 +96,7 @@ fn Maps.draw(self, palette: Palette) -> ColorImage {
     )
   })
 
-  ColorImage { width: @dye.width, height: @dye.height, pixels }
+  ColorImage { width: @shape().width, height: @shape().height, pixels }
 }
 
 // Whether pixel i has the flags' blue over `gray`.

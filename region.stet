@@ -95,59 +95,60 @@ simd fn Region.blocks(self, shape: Shape, from: Size, to: Size) -> List<Block> {
   blocks
 }
 
-// Adds the shape's runs from position `from` up to `to`, in a slice that's `columns` wide. A run is
-// some pixels that are next to each other.
-inline fn Rectangle.add_runs(self, edit blocks: List<Block>, columns: Size, from: Size, to: Size) {
-  require columns >= 1, from < to
+// Adds the shape's runs from position `from` up to `to`, in a slice whose rows have `row_size`
+// pixels. A run is some pixels that are next to each other.
+inline fn Rectangle.add_runs(self, edit blocks: List<Block>, row_size: Size, from: Size, to: Size) {
+  require row_size >= 1, from < to
 
   spec region = Region.rectangle(self)
-  claim positions_in(blocks) == positions_in(old blocks) + region.positions(columns, from, to)
+  claim positions_in(blocks) == positions_in(old blocks) + region.positions(row_size, from, to)
 
-  (left, right) = (max(Int(@left), 0), min(Int(@left) + @width, columns))
-  (first, end) = (max(Int(@top), from / columns), min(Int(@top) + @height, to.ceil_div(columns)))
+  (left, right) = (max(Int(@left), 0), min(Int(@left) + @width, row_size))
+  (first, end) = (max(Int(@top), from / row_size), min(Int(@top) + @height, to.ceil_div(row_size)))
   if left >= right or first >= end {
-    proof full_rows_are_run(region, columns, from, to, 0, 0)
+    proof full_rows_are_run(region, row_size, from, to, 0, 0)
     return
   }
 
-  if right - left == columns {
-    proof full_rows_are_run(region, columns, from, to, first, end)
-    add_run(edit blocks, max(first * columns, from), min(end * columns, to))
+  if right - left == row_size {
+    proof full_rows_are_run(region, row_size, from, to, first, end)
+    add_run(edit blocks, max(first * row_size, from), min(end * row_size, to))
   } else {
-    proof other_rows_are_empty(region, columns, from, to, first, end)
+    proof other_rows_are_empty(region, row_size, from, to, first, end)
     for y in first..end {
       invariant positions_in(blocks)
         == positions_in(old blocks)
-          + region.positions(columns, from, row_start(y, columns, from, to))
+          + region.positions(row_size, from, row_start(y, row_size, from, to))
 
-      proof row_adds_run(region, columns, from, to, y, left, right)
-      add_run(edit blocks, max(y * columns + left, from), min(y * columns + right, to))
+      proof row_adds_run(region, row_size, from, to, y, left, right)
+      add_run(edit blocks, max(y * row_size + left, from), min(y * row_size + right, to))
     }
   }
 }
 
-inline fn Circle.add_runs(self, edit blocks: List<Block>, columns: Size, from: Size, to: Size) {
-  require columns >= 1, from < to
+inline fn Circle.add_runs(self, edit blocks: List<Block>, row_size: Size, from: Size, to: Size) {
+  require row_size >= 1, from < to
 
   spec region = Region.circle(self)
-  claim positions_in(blocks) == positions_in(old blocks) + region.positions(columns, from, to)
+  claim positions_in(blocks) == positions_in(old blocks) + region.positions(row_size, from, to)
 
   radius = Int(@radius)
-  (first, end) = (max(@y - radius, from / columns), min(@y + radius + 1, to.ceil_div(columns)))
-  proof circle_is_in_rows(self, columns, from, to, first, end)
+  (first, end) = (max(@y - radius, from / row_size), min(@y + radius + 1, to.ceil_div(row_size)))
+  proof circle_is_in_rows(self, row_size, from, to, first, end)
   for y in first..end {
     invariant positions_in(blocks)
-      == positions_in(old blocks) + region.positions(columns, from, row_start(y, columns, from, to))
+      == positions_in(old blocks)
+        + region.positions(row_size, from, row_start(y, row_size, from, to))
 
     reach = (radius * radius - (y - @y) * (y - @y)).isqrt()
-    (left, right) = (max(@x - reach, 0), min(@x + reach + 1, columns))
-    prove every x in 0..columns { region.has_point(x, y, columns) == (left <= x < right) } by {
+    (left, right) = (max(@x - reach, 0), min(@x + reach + 1, row_size))
+    prove every x in 0..row_size { region.has_point(x, y, row_size) == (left <= x < right) } by {
       square_is_within(x - @x, reach, radius * radius - (y - @y) * (y - @y))
     }
 
-    proof row_adds_run(region, columns, from, to, y, left, right)
+    proof row_adds_run(region, row_size, from, to, y, left, right)
     if left < right {
-      add_run(edit blocks, max(y * columns + left, from), min(y * columns + right, to))
+      add_run(edit blocks, max(y * row_size + left, from), min(y * row_size + right, to))
     }
   }
 }

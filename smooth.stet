@@ -46,7 +46,8 @@ pub fn Calibration.separate_smoothed(self, low: Slice, high: Slice, smoothing: S
   }
 
   maps = @separate(low, high)
-  Smoother { smoothing, low: low.values, high: high.values, maps }.smooth_in_bands().into_maps(low)
+  Smoother { smoothing, low: low.values, high: high.values, maps }.smooth_in_bands()
+    .into_maps(low.shape())
 }
 
 // Gives the same answers as `separate_smoothed`, a pixel at a time.
@@ -63,7 +64,8 @@ pub fn Calibration.separate_smoothed_plain(
   }
 
   maps = @separate_plain(low, high)
-  Smoother { smoothing, low: low.values, high: high.values, maps }.smooth_each().into_maps(low)
+  Smoother { smoothing, low: low.values, high: high.values, maps }.smooth_each()
+    .into_maps(low.shape())
 }
 
 // Whether `after` is what smoothing makes of `before`, which is the maps of the two scans.
@@ -140,7 +142,7 @@ type Smoother { smoothing: Smoothing, low: [i16], high: [i16], maps: Maps }
 spec fn Smoother.rule(self) -> PartnerRule {
   PartnerRule {
     smoothing: @smoothing,
-    width: @maps.bone.width,
+    width: @maps.shape().width,
     low: @low,
     high: @high,
     flags: @maps.flags,
@@ -186,14 +188,14 @@ fn Smoother.offsets(self) -> List<Offset> {
   offsets
 }
 
-fn Smoother.smooth_each(self) -> Columns {
+fn Smoother.smooth_each(self) -> MapValues {
   claim result.has_size(@low.size) and result.flags == @maps.flags
   claim every i in 0..@low.size {
     @gives(i, result.bone[i], result.dye[i], result.without_dye[i])
   }
 
   offsets = @offsets()
-  var out = Columns { bone: [], dye: [], without_dye: [], flags: @maps.flags }
+  var out = MapValues { bone: [], dye: [], without_dye: [], flags: @maps.flags }
   for i in 0..@low.size {
     partners = @find_partners(i, offsets)
     out.bone.push(smoothed_value(@maps.bone.values, i, partners))
@@ -211,7 +213,7 @@ fn Smoother.find_partners(self, i: Size, offsets: [Offset]) -> List<Int> {
   claim result.size <= offsets.size and every j in result { 0 <= j < @low.size }
   claim result == @rule().found(i, offsets)
 
-  width = @maps.bone.width
+  width = @maps.shape().width
   var partners = List<Int>()
   for offset in offsets {
     j = i + offset.down * width + offset.across

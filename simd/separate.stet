@@ -109,18 +109,18 @@ inline fn Solver.is_mix(self, low: i16, high: i16) -> Bool {
     & @dye.allows(low, high)
 }
 
-fn solve_in_bands(solver: Solver, low: [i16], high: [i16]) -> Columns {
-  require high.size == low.size
+fn solve_in_bands(solver: Solver, shape: Shape, low: [i16], high: [i16]) -> MapValues {
+  require low.size == shape.size, high.size == shape.size
 
   claim result.has_size(low.size)
   claim every i in 0..low.size { result.pixel(i) == solver.solve(low[i], high[i]) }
 
-  var columns = Columns.blank(low.size)
-  edit bone = columns.bone[..]
-  edit dye = columns.dye[..]
-  edit without_dye = columns.without_dye[..]
-  edit flags = columns.flags[..]
-  parallel.each_index(low.size.ceil_div(band_size), n => {
+  var out = MapValues.blank(low.size)
+  edit bone = out.bone[..]
+  edit dye = out.dye[..]
+  edit without_dye = out.without_dye[..]
+  edit flags = out.flags[..]
+  parallel.each_index(shape.band_count(), n => {
     solve_in_lanes(
       solver,
       low.chunk_up_to(n, band_size),
@@ -132,11 +132,11 @@ fn solve_in_bands(solver: Solver, low: [i16], high: [i16]) -> Columns {
     )
   })
 
-  columns
+  out
 }
 
 // Filling the lists takes longer than solving, so each gets a thread unless they're short.
-fn Columns.blank(size: Size) -> Columns {
+fn MapValues.blank(size: Size) -> MapValues {
   claim result.has_size(size)
   claim every i in 0..size { result.pixel(i) == (0, 0, 0, true) }
 
@@ -158,10 +158,10 @@ fn Columns.blank(size: Size) -> Columns {
     )
   }
 
-  Columns { bone, dye, without_dye, flags }
+  MapValues { bone, dye, without_dye, flags }
 }
 
-// The columns start out blank, which in air is right for all but `without_dyes`.
+// The lists start out blank, which in air is right for all but `without_dyes`.
 simd fn solve_in_lanes(
   solver: Solver,
   low: [i16],

@@ -3,7 +3,7 @@
 
 part of twoenergy
 
-fn Smoother.smooth_in_bands(self) -> Columns {
+fn Smoother.smooth_in_bands(self) -> MapValues {
   claim result.has_size(@low.size) and result.flags == @maps.flags
   claim every i in 0..@low.size {
     @gives(i, result.bone[i], result.dye[i], result.without_dye[i])
@@ -12,7 +12,7 @@ fn Smoother.smooth_in_bands(self) -> Columns {
   offsets = @offsets()
   var bone = List.filled(@low.size, i16(0)), dye = List.filled(@low.size, i16(0))
   var without_dye = List.filled(@low.size, i16(0))
-  parallel.each_index(@low.size.ceil_div(band_size), n => {
+  parallel.each_index(@maps.shape().band_count(), n => {
     @smooth_band(
       offsets,
       n * band_size,
@@ -22,7 +22,7 @@ fn Smoother.smooth_in_bands(self) -> Columns {
     )
   })
 
-  Columns { bone, dye, without_dye, flags: @maps.flags }
+  MapValues { bone, dye, without_dye, flags: @maps.flags }
 }
 
 // Fills a band of each map, which starts at position `from`.
@@ -133,7 +133,7 @@ simd fn Smoother.add_up_partners(self, offsets: [Offset], start: Size) -> Partne
   if unflagged == 0 { return sums }
 
   (lows, highs) = (row_at(@low, start), row_at(@high, start))
-  margins = Margins(start, @maps.bone.width)
+  margins = Margins(start, @maps.shape().width)
 
   // No two readings are further apart than this.
   limit = u16(min(@smoothing.edge_limit, 65_535))
@@ -143,7 +143,7 @@ simd fn Smoother.add_up_partners(self, offsets: [Offset], start: Size) -> Partne
       sums.lane_is_of(k, @maps, rule.found(start + k, offsets[..n]))
     }
 
-    at = start + offset.down * @maps.bone.width + offset.across
+    at = start + offset.down * @maps.shape().width + offset.across
     candidates = unflagged & unflagged_at(@maps.flags, at) & margins.allow(offset.across)
     if candidates == 0 {
       prove every k in 0..block_size { not rule.reaches(start + k, offset) }
