@@ -62,18 +62,3 @@ fn is_nearly_gray(red: u8, green: u8, blue: u8) -> Bool {
 fn is_blue(red: u8, green: u8, blue: u8) -> Bool {
   4 * Int(green) < 3 * Int(blue) + red and 4 * Int(red) < 3 * Int(green) + blue
 }
-
-// How far a color is from gray.
-spec fn chroma(red: Int, green: Int, blue: Int) -> Int {
-  max(red, max(green, blue)) - min(red, min(green, blue))
-}
-
-spec fn chroma_at(pixels: [u8], i: Int) -> Int {
-  chroma(pixels[4 * i], pixels[4 * i + 1], pixels[4 * i + 2])
-}
-
-// Where blue is the strongest, a color picker's hue is 240 + 60 * (red - green) / chroma.
-spec fn has_blue_hue(red: Int, green: Int, blue: Int) -> Bool {
-  range = chroma(red, green, blue)
-  blue >= max(red, green) and 195 * range < 240 * range + 60 * (red - green) < 255 * range
-}

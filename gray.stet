@@ -79,8 +79,3 @@ pub fn MaterialMap.gray_view(self, window: Window) -> GrayImage {
 
   draw_gray(@shape(), @values, window)
 }
-
-spec fn GrayImage.shows(self, width: Size, height: Size, values: [i16], window: Window) -> Bool {
-  (@width, @height, @pixels.size) == (width, height, values.size)
-    and every i, value in values { @pixels[i] == window.gray(value) }
-}

@@ -10,9 +10,10 @@ import masks
 import parallel
 import cpu/simd512
 
-part calibration, solve, grid, slice, material_map, maps, gray, overlay, region
+part calibration, solve, grid, slice, material_map, maps, gray, color, color_views, region
 part measure, smooth, dye_color
-part simd/block, simd/separate, simd/smooth, simd/gray, simd/measure
+part simd/block, simd/separate, simd/smooth, simd/gray, simd/color, simd/measure
+part specs/drawing
 part laws/separating, laws/smoothing, laws/drawing
 part proofs/flags, proofs/refusal, proofs/shares, proofs/regions, proofs/totals, proofs/partners
 part proofs/means, proofs/mixes, proofs/shades

@@ -2,9 +2,6 @@
 
 part of twoenergy
 
-// A byte of an image, while it's in a 16-bit lane.
-type Shade = u16 where it <= 255
-
 // A window in the form that 16-bit lanes need, with its fraction cut in two.
 type Ramp { black: i16, white: i16, upper: u16, lower: u16 }
   where black < white, (Int(white) - black) * (Int(upper) * 65_536 + lower) <= 255 << 24
