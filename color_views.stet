@@ -28,18 +28,6 @@ pub fn Maps.dye_overlay(
     }
   }
 
-  // A flagged pixel is more blue than red.
-  claim every i, is_flagged in @flags {
-    if is_flagged { result.pixels[4 * i + 2] > result.pixels[4 * i] }
-  }
-
-  // In orange, any other is more red than blue by just its dye's shade.
-  claim every i, is_flagged in @flags {
-    if color == orange and not is_flagged {
-      result.pixels[4 * i] - result.pixels[4 * i + 2] == dye_window.gray(@dye.values[i])
-    }
-  }
-
   // Where there's no dye to show, it's the gray view.
   claim every i, is_flagged in @flags {
     if not is_flagged and @dye.values[i] <= dye_window.black {
