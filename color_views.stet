@@ -14,8 +14,6 @@ pub fn Maps.dye_overlay(
   dye_window: Window,
   color: DyeColor = orange,
 ) -> ColorImage {
-  spec tint = (Int(color.red), Int(color.green), Int(color.blue))
-
   claim terminates
   claim result.width == @shape().width and result.height == @shape().height
   claim result.pixels.size == 4 * @flags.size
@@ -24,7 +22,7 @@ pub fn Maps.dye_overlay(
     if is_flagged {
       is_marked(result.pixels, i, gray)
     } else {
-      is_tinted(result.pixels, i, gray, tint, dye_window.gray(@dye.values[i]))
+      is_tinted(result.pixels, i, gray, color.to_color(), dye_window.gray(@dye.values[i]))
     }
   }
 
@@ -37,8 +35,7 @@ pub fn Maps.dye_overlay(
     }
   }
 
-  dye_color = Color { red: color.red, green: color.green, blue: color.blue }
-  @draw(Palette { ramp: Ramp(window), dye_ramp: Ramp(dye_window), dye_color })
+  @draw(Palette { ramp: Ramp(window), dye_ramp: Ramp(dye_window), dye_color: color.to_color() })
 }
 
 // Draws the view with the dye removed, with its flagged pixels tinted blue as in the overlay. They
@@ -57,7 +54,7 @@ pub fn Maps.dye_free_view(self, window: Window) -> ColorImage {
   }
 
   // A pixel is gray exactly when it isn't flagged.
-  claim every i, is_flagged in @flags { is_flagged == (chroma_at(result.pixels, i) > 0) }
+  claim every i, is_flagged in @flags { is_flagged == (color_at(result.pixels, i).chroma() > 0) }
 
   @draw(Palette { ramp: Ramp(window), dye_ramp: always_clear, dye_color: Color.gray(0) })
 }

@@ -3,9 +3,9 @@
 part of twoenergy
 
 // It's never nearly gray or a blue, since those are how the overlay shows no dye and a flagged
-// pixel.
+// pixel. Callers read its numbers as bytes, and inside the package it becomes a `Color`.
 pub type DyeColor { pub readonly red: u8, pub readonly green: u8, pub readonly blue: u8 }
-  where not is_nearly_gray(red, green, blue) and not is_blue(red, green, blue)
+  where not Color { red, green, blue }.is_nearly_gray() and not Color { red, green, blue }.is_blue()
 
 const orange = DyeColor { red: 255, green: 130, blue: 0 }
 
@@ -35,9 +35,9 @@ pub fn DyeColor.new(red: Int, green: Int, blue: Int) -> DyeColor fails DyeColorE
     fails :green_out_of_range
   } else if not 0 <= blue <= 255 {
     fails :blue_out_of_range
-  } else if chroma(red, green, blue) < 48 {
+  } else if Color { red: u8(red), green: u8(green), blue: u8(blue) }.chroma() < 48 {
     fails :gray
-  } else if has_blue_hue(red, green, blue) {
+  } else if Color { red: u8(red), green: u8(green), blue: u8(blue) }.has_blue_hue() {
     fails :like_flags
   } else {
     succeeds and result.red == red and result.green == green and result.blue == blue
@@ -46,19 +46,27 @@ pub fn DyeColor.new(red: Int, green: Int, blue: Int) -> DyeColor fails DyeColorE
   r = u8.of(red) else fail :red_out_of_range
   g = u8.of(green) else fail :green_out_of_range
   b = u8.of(blue) else fail :blue_out_of_range
-  if is_nearly_gray(r, g, b) { fail :gray }
-  if is_blue(r, g, b) { fail :like_flags }
+  color = Color { red: r, green: g, blue: b }
+  if color.is_nearly_gray() { fail :gray }
+  if color.is_blue() { fail :like_flags }
   DyeColor { red: r, green: g, blue: b }
+}
+
+// The claims about the overlay call this too, so it has one of its own.
+fn DyeColor.to_color(self) -> Color {
+  claim result.red == @red and result.green == @green and result.blue == @blue
+
+  Color { red: @red, green: @green, blue: @blue }
 }
 
 // If a color's largest and smallest numbers are closer than this, dye looks like tissue or bone.
 const min_chroma = 48
 
-fn is_nearly_gray(red: u8, green: u8, blue: u8) -> Bool {
-  max(red, max(green, blue)) - min(red, min(green, blue)) < min_chroma
+fn Color.is_nearly_gray(self) -> Bool {
+  max(@red, max(@green, @blue)) - min(@red, min(@green, @blue)) < min_chroma
 }
 
 // Whether the hue is above 195 degrees and below 255. A flagged pixel's is about 226.
-fn is_blue(red: u8, green: u8, blue: u8) -> Bool {
-  4 * Int(green) < 3 * Int(blue) + red and 4 * Int(red) < 3 * Int(green) + blue
+fn Color.is_blue(self) -> Bool {
+  4 * @green < 3 * @blue + @red and 4 * @red < 3 * @green + @blue
 }

@@ -31,20 +31,20 @@ pub proof fn flag_is_never_shown_as_dye(
   require flagged < maps.flags.size, other < maps.flags.size
   require maps.flags[flagged], not maps.flags[other]
 
-  claim shades_apart(maps.dye_overlay(window, dye_window, color).pixels, flagged, other) > 10
+  spec pixels = maps.dye_overlay(window, dye_window, color).pixels
+  claim color_at(pixels, flagged).shades_from(color_at(pixels, other)) > 10
 
   // Gray adds no blueness, so only rounding can give an unflagged pixel any.
-  pixels = maps.dye_overlay(window, dye_window, color).pixels
   gray = window.gray(maps.without_dye.values[other])
   dye_is_not_blue(pixels, other, gray, color, dye_window.gray(maps.dye.values[other]))
-  prove blueness(pixels, flagged) >= 87  // That's over 8 * 10 more than the other's.
+  prove color_at(pixels, flagged).blueness() >= 87  // That's over 8 * 10 more than the other's.
 }
 
-// The most that pixels i and j differ by in red, green or blue.
-spec fn shades_apart(pixels: [u8], i: Int, j: Int) -> Int {
-  red = Int(pixels[4 * i]) - pixels[4 * j]
-  green = Int(pixels[4 * i + 1]) - pixels[4 * j + 1]
-  blue = Int(pixels[4 * i + 2]) - pixels[4 * j + 2]
+// The most that two colors differ by in red, green or blue.
+spec fn Color.shades_from(self, other: Color) -> Int {
+  red = Int(@red) - other.red
+  green = Int(@green) - other.green
+  blue = Int(@blue) - other.blue
   max(red.abs(), max(green.abs(), blue.abs()))
 }
 
@@ -59,10 +59,10 @@ pub proof fn dye_is_never_hidden(
 ) {
   require i < maps.flags.size, not maps.flags[i]
 
-  spec pixels = maps.dye_overlay(window, dye_window, color).pixels
+  spec drawn = color_at(maps.dye_overlay(window, dye_window, color).pixels, i)
   spec opacity = dye_window.gray(maps.dye.values[i])
-  claim if maps.dye.values[i] >= dye_window.white { chroma_at(pixels, i) >= 48 }
-  claim if opacity * chroma(color.red, color.green, color.blue) >= 255 { chroma_at(pixels, i) > 0 }
+  claim if maps.dye.values[i] >= dye_window.white { drawn.chroma() >= 48 }
+  claim if opacity * color.to_color().chroma() >= 255 { drawn.chroma() > 0 }
 }
 
 pub proof fn no_color_means_orange(

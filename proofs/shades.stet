@@ -13,16 +13,16 @@ proof fn fraction_is_close(span: Int, steps: Int, fraction: Int) {
   prove 0 <= steps * shortfall <= 65_535 * span
 }
 
-// How far pixel i is inside the hues that `is_blue` covers. A shade in each channel moves it by 8
+// How far a color is inside the hues that `is_blue` covers. A shade in each channel moves it by 8
 // at most.
-spec fn blueness(pixels: [u8], i: Int) -> Int {
-  (red, green, blue) = (Int(pixels[4 * i]), Int(pixels[4 * i + 1]), Int(pixels[4 * i + 2]))
+spec fn Color.blueness(self) -> Int {
+  (red, green, blue) = (Int(@red), Int(@green), Int(@blue))
   min(3 * blue + red - 4 * green, 3 * green + blue - 4 * red)
 }
 
 proof fn dye_is_not_blue(pixels: [u8], i: Size, gray: u8, color: DyeColor, opacity: u8) {
   require 4 * i + 3 < pixels.size
-  require is_tinted(pixels, i, gray, (color.red, color.green, color.blue), opacity)
+  require is_tinted(pixels, i, gray, color.to_color(), opacity)
 
-  claim blueness(pixels, i) <= 3
+  claim color_at(pixels, i).blueness() <= 3
 }

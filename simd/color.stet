@@ -130,12 +130,12 @@ inline fn Ramp.is_all_black(self, values: [i16], at: Size) -> Bool {
 }
 
 // Pairing the bytes in 16-bit lanes first leaves just two shuffles to put them in order.
-inline fn rgba(color_at: fn(masks.Lane32) -> Color) -> [u8; 4 * block_size] {
-  claim every k in 0..block_size { has_color(result, k, color_at(k)) }
+inline fn rgba(color_of: fn(masks.Lane32) -> Color) -> [u8; 4 * block_size] {
+  claim every k in 0..block_size { has_color(result, k, color_of(k)) }
 
   var red_green = [u16(0); block_size], blue_alpha = [u16(0); block_size]
   for k in 0..block_size {
-    color = color_at(k)
+    color = color_of(k)
     red_green[k] = color.red | (color.green << 8)
     blue_alpha[k] = color.blue | 0xff00
   }

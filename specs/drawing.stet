@@ -10,14 +10,14 @@ spec fn GrayImage.shows(self, width: Size, height: Size, values: [i16], window: 
 
 // Whether pixel i has the flags' blue over `gray`.
 spec fn is_marked(pixels: [u8], i: Int, gray: Int) -> Bool {
-  is_tinted(pixels, i, gray, (30, 70, 200), 80)
+  is_tinted(pixels, i, gray, Color { red: 30, green: 70, blue: 200 }, 80)
 }
 
 // Whether pixel i is solid, and the nearest color to `tint` over `gray` at an opacity out of 255.
-spec fn is_tinted(pixels: [u8], i: Int, gray: Int, tint: (Int, Int, Int), opacity: Int) -> Bool {
-  is_nearest_shade(pixels[4 * i], gray * (255 - opacity) + tint.0 * opacity)
-    and is_nearest_shade(pixels[4 * i + 1], gray * (255 - opacity) + tint.1 * opacity)
-    and is_nearest_shade(pixels[4 * i + 2], gray * (255 - opacity) + tint.2 * opacity)
+spec fn is_tinted(pixels: [u8], i: Int, gray: Int, tint: Color, opacity: Int) -> Bool {
+  is_nearest_shade(pixels[4 * i], gray * (255 - opacity) + tint.red * opacity)
+    and is_nearest_shade(pixels[4 * i + 1], gray * (255 - opacity) + tint.green * opacity)
+    and is_nearest_shade(pixels[4 * i + 2], gray * (255 - opacity) + tint.blue * opacity)
     and pixels[4 * i + 3] == 255
 }
 
@@ -25,6 +25,11 @@ spec fn is_nearest_shade(shade: Int, in_255ths: Int) -> Bool {
   -127 <= 255 * shade - in_255ths <= 127
 }
 
+spec fn color_at(pixels: [u8], i: Int) -> Color {
+  Color { red: pixels[4 * i], green: pixels[4 * i + 1], blue: pixels[4 * i + 2] }
+}
+
+// Whether pixel i is solid, and exactly this color.
 spec fn has_color(pixels: [u8], i: Int, color: Color) -> Bool {
   pixels[4 * i] == color.red
     and pixels[4 * i + 1] == color.green
@@ -33,16 +38,12 @@ spec fn has_color(pixels: [u8], i: Int, color: Color) -> Bool {
 }
 
 // How far a color is from gray.
-spec fn chroma(red: Int, green: Int, blue: Int) -> Int {
-  max(red, max(green, blue)) - min(red, min(green, blue))
-}
-
-spec fn chroma_at(pixels: [u8], i: Int) -> Int {
-  chroma(pixels[4 * i], pixels[4 * i + 1], pixels[4 * i + 2])
+spec fn Color.chroma(self) -> Int {
+  max(@red, max(@green, @blue)) - min(@red, min(@green, @blue))
 }
 
 // Where blue is the strongest, a color picker's hue is 240 + 60 * (red - green) / chroma.
-spec fn has_blue_hue(red: Int, green: Int, blue: Int) -> Bool {
-  range = chroma(red, green, blue)
-  blue >= max(red, green) and 195 * range < 240 * range + 60 * (red - green) < 255 * range
+spec fn Color.has_blue_hue(self) -> Bool {
+  range = @chroma()
+  @blue >= max(@red, @green) and 195 * range < 240 * range + 60 * (Int(@red) - @green) < 255 * range
 }
