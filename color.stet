@@ -13,16 +13,34 @@ const flag_color = Color { red: 30, green: 70, blue: 200 }
 const flag_opacity: Shade = 80
 const flagged_black = Color { red: 9, green: 22, blue: 63 }  // The flag's color over black.
 
-// What a caller chose, in the form that 16-bit lanes need.
-data Palette { ramp: Ramp, dye_ramp: Ramp, dye_color: Color }
+// How a view colors its pixels, in the form that 16-bit lanes need. Every view has the grays of
+// `ramp` and marks its flags, and only the overlay has a layer of dye.
+data Palette { ramp: Ramp, dye_layer: DyeLayer? }
+
+// `ramp` gives each share of dye its opacity.
+data DyeLayer { color: Color, ramp: Ramp }
 
 inline fn Palette.color(self, value: i16, dye: i16, is_flagged: Bool) -> Color {
-  (gray, dye_opacity) = (@ramp.gray(value), @dye_ramp.gray(dye))
-  opacity = if is_flagged { flag_opacity } else { dye_opacity }
+  gray = @ramp.gray(value)
+  layer = @dye_layer else return flag_color.over(gray, if is_flagged { flag_opacity } else { 0 })
+
+  // Choosing the tint first leaves one blend for each lane. Choosing a whole Color at once would
+  // stop the loop from being vectorized.
+  dye_opacity = layer.ramp.gray(dye)
+  tint = Color {
+    red: if is_flagged { flag_color.red } else { layer.color.red },
+    green: if is_flagged { flag_color.green } else { layer.color.green },
+    blue: if is_flagged { flag_color.blue } else { layer.color.blue },
+  }
+
+  tint.over(gray, if is_flagged { flag_opacity } else { dye_opacity })
+}
+
+inline fn Color.over(self, gray: Shade, opacity: Shade) -> Color {
   Color {
-    red: blend(gray, if is_flagged { flag_color.red } else { @dye_color.red }, opacity),
-    green: blend(gray, if is_flagged { flag_color.green } else { @dye_color.green }, opacity),
-    blue: blend(gray, if is_flagged { flag_color.blue } else { @dye_color.blue }, opacity),
+    red: blend(gray, @red, opacity),
+    green: blend(gray, @green, opacity),
+    blue: blend(gray, @blue, opacity),
   }
 }
 

@@ -35,7 +35,8 @@ pub fn Maps.dye_overlay(
     }
   }
 
-  @draw(Palette { ramp: Ramp(window), dye_ramp: Ramp(dye_window), dye_color: color.to_color() })
+  dye_layer = DyeLayer { color: color.to_color(), ramp: Ramp(dye_window) }
+  @draw(Palette { ramp: Ramp(window), dye_layer })
 }
 
 // Draws the view with the dye removed, with its flagged pixels tinted blue as in the overlay. They
@@ -56,9 +57,5 @@ pub fn Maps.dye_free_view(self, window: Window) -> ColorImage {
   // A pixel is gray exactly when it isn't flagged.
   claim every i, is_flagged in @flags { is_flagged == (color_at(result.pixels, i).chroma() > 0) }
 
-  @draw(Palette { ramp: Ramp(window), dye_ramp: always_clear, dye_color: Color.gray(0) })
+  @draw(Palette { ramp: Ramp(window), dye_layer: none })
 }
-
-// It gives every share of dye an opacity of 0. Its black is above them all, so no block is blended
-// for its dye.
-const always_clear = Ramp { black: 32_766, white: 32_767, upper: 0, lower: 0 }

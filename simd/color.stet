@@ -94,7 +94,7 @@ simd fn draw_over_flagged_black(
 
     // Most other blocks need no blending, because they have no dye to show.
     edit block = pixels.chunk(n, 4 * block_size)
-    if flagged == 0 and palette.dye_ramp.is_all_black(dyes, at) {
+    if flagged == 0 and palette.shows_no_dye(dyes, at) {
       block.copy_from(rgba(k => Color.gray(palette.ramp.gray(values[at + k]))))
     } else {
       block.copy_from(rgba(k => palette.color(values[at + k], dyes[at + k], flags[at + k])))
@@ -117,6 +117,13 @@ simd fn draw_over_flagged_black(
     pixels[4 * i + 1] = u8(color.green)
     pixels[4 * i + 2] = u8(color.blue)
   }
+}
+
+inline fn Palette.shows_no_dye(self, dyes: [i16], at: Size) -> Bool {
+  require at + block_size <= dyes.size
+
+  layer = @dye_layer else return true
+  layer.ramp.is_all_black(dyes, at)
 }
 
 inline fn Ramp.is_all_black(self, values: [i16], at: Size) -> Bool {
