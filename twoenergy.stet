@@ -11,9 +11,9 @@ import parallel
 import cpu/simd512
 
 part calibration, solve, grid, slice, material_map, maps, gray, color, color_views, region
-part measure, smooth, dye_color
+part measure, totals, smooth, dye_color
 part simd/block, simd/separate, simd/smooth, simd/gray, simd/color, simd/measure
-part specs/drawing
+part specs/drawing, specs/measuring
 part laws/separating, laws/smoothing, laws/drawing
 part proofs/flags, proofs/refusal, proofs/shares, proofs/regions, proofs/totals, proofs/partners
 part proofs/means, proofs/mixes, proofs/shades

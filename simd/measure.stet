@@ -5,6 +5,143 @@ part of twoenergy
 // The sums over this many blocks fit in 32-bit lanes.
 const batch_size = 128
 
+// How many blocks ahead to prefetch. The flags come first, since they say if the maps are needed.
+const flags_ahead = 64
+const maps_ahead = 24
+
+inline fn Maps.prefetch_amounts(self, start: Size) {
+  @bone.values.prefetch(start)
+  @dye.values.prefetch(start)
+  @without_dye.values.prefetch(start)
+}
+
+fn Maps.totals(self, blocks: [Block]) -> MapTotals {
+  claim result.are_of(self, positions_in(blocks))
+
+  for block in blocks.first_items(flags_ahead) { @flags.prefetch(block.start) }
+  for block in blocks.first_items(maps_ahead) { @prefetch_amounts(block.start) }
+
+  var all = MapTotals {}
+  for n in 0..blocks.size.ceil_div(batch_size) {
+    spec done = positions_in(blocks[..min(n * batch_size, blocks.size)])
+
+    invariant all.are_of(self, done)
+
+    proof next_batch(blocks, n * batch_size)
+    batch = @first_batch_totals(blocks[n * batch_size..])
+    proof map_parts_add_up(self, all, done, batch, first_batch(blocks[n * batch_size..]))
+    all = all.plus(batch)
+  }
+
+  all
+}
+
+// The blocks after the first batch are only prefetched.
+simd fn Maps.first_batch_totals(self, blocks: [Block]) -> MapTotals {
+  claim result.are_of(self, first_batch(blocks))
+
+  simd512.enable()
+
+  var pixels = 0, mixes = 0, bone = Lanes {}, dye = Lanes {}, without_dye = Lanes {}
+  for i in 0..min(blocks.size, batch_size) {
+    invariant bone.fits(i) and dye.fits(i) and without_dye.fits(i)
+
+    spec done = @unflagged(positions_in(blocks[..i]))
+
+    invariant pixels == positions_in(blocks[..i]).size and mixes == done.size
+    invariant bone.are_of(values_at(@bone.values, done))
+    invariant dye.are_of(values_at(@dye.values, done))
+    invariant without_dye.are_of(values_at(@without_dye.values, done))
+
+    if blocks.get(i + flags_ahead) is some(later) { @flags.prefetch(later.start) }
+    if blocks.get(i + maps_ahead) is some(next) and bits_at(@flags, next.start) != every_bit {
+      @prefetch_amounts(next.start)
+    }
+
+    block = blocks[i]
+    pixels += block.bits.count_ones()
+    bits = block.bits & ~bits_at(@flags, block.start)
+    spec kept = Block { start: block.start, bits }
+    proof next_block(blocks, i)
+    proof next_unflagged(self, positions_in(blocks[..i]), block, bits_at(@flags, block.start))
+    if bits == 0 { continue }
+
+    mixes += bits.count_ones()
+    bone_row = row_at(@bone.values, block.start)
+    dye_row = row_at(@dye.values, block.start)
+    without_dye_row = row_at(@without_dye.values, block.start)
+    spec before = (bone, dye, without_dye)
+
+    // Leaving pixels out is slow without AVX-512, so whole blocks get code of their own.
+    if bits == every_bit {
+      bone.add(bone_row, every_bit)
+      dye.add(dye_row, every_bit)
+      without_dye.add(without_dye_row, every_bit)
+    } else {
+      bone.add(bone_row, bits)
+      dye.add(dye_row, bits)
+      without_dye.add(without_dye_row, bits)
+    }
+
+    proof lanes_gain_block(bone, before.0, bone_row, @bone.values, done, kept)
+    proof lanes_gain_block(dye, before.1, dye_row, @dye.values, done, kept)
+    proof lanes_gain_block(without_dye, before.2, without_dye_row, @without_dye.values, done, kept)
+  }
+
+  MapTotals {
+    pixels,
+    mixes,
+    bone: bone.totals(),
+    dye: dye.totals(),
+    without_dye: without_dye.totals(),
+  }
+}
+
+fn Slice.totals(self, blocks: [Block]) -> (Int, Totals) {
+  claim result.0 == positions_in(blocks).size
+    and result.1.are_of(values_at(@values, positions_in(blocks)))
+
+  var pixels = 0, all = Totals {}
+  for n in 0..blocks.size.ceil_div(batch_size) {
+    spec done = positions_in(blocks[..min(n * batch_size, blocks.size)])
+
+    invariant pixels == done.size and all.are_of(values_at(@values, done))
+
+    (count, batch) = @first_batch_totals(blocks[n * batch_size..])
+    proof next_batch(blocks, n * batch_size)
+    proof parts_add_up(@values, done, first_batch(blocks[n * batch_size..]))
+    pixels += count
+    all = all.plus(batch)
+  }
+
+  (pixels, all)
+}
+
+simd fn Slice.first_batch_totals(self, blocks: [Block]) -> (Int, Totals) {
+  spec batch = first_batch(blocks)
+  claim result.0 == batch.size and result.1.are_of(values_at(@values, batch))
+
+  simd512.enable()
+
+  var pixels = 0, lanes = Lanes {}
+  for i in 0..min(blocks.size, batch_size) {
+    // This lets the build drop the lanes' overflow guards.
+    invariant lanes.fits(i), 0 <= pixels <= block_size * i
+
+    if blocks.get(i + maps_ahead) is some(next) { @values.prefetch(next.start) }
+
+    block = blocks[i]
+    proof next_block(blocks, i)
+    pixels += block.bits.count_ones()
+    spec before = lanes
+    row = row_at(@values, block.start)
+    lanes.add(row, block.bits)
+    proof lanes_gain_block(lanes, before, row, @values, positions_in(blocks[..i]), block)
+  }
+
+  (pixels, lanes.totals())
+}
+
 // Each 32-bit lane adds up two pixels of a block. A square is too large to add up there, so it's
 // split into the products of the value with its upper byte and with its lower one.
 data Lanes {
