@@ -15,7 +15,7 @@ pub fn Maps.measure(self, region: Region) -> Measurement fails RegionError {
   claim terminates
 
   spec positions = region.positions(@shape().width, 0, @flags.size)
-  spec unflagged = @unflagged(positions)
+  spec kept = unflagged_in(@flags, positions)
   claim if not region.fits(@shape()) {
     fails :wrong_mask_size
   } else if positions.is_empty() {
@@ -26,46 +26,32 @@ pub fn Maps.measure(self, region: Region) -> Measurement fails RegionError {
 
   claim if succeeds {
     result.pixels == positions.size
-      and result.flagged == positions.size - unflagged.size
-      and (result.amounts is none) == unflagged.is_empty()
+      and result.flagged == positions.size - kept.size
+      and (result.amounts is none) == kept.is_empty()
   }
 
   // The amounts are those of the unflagged pixels alone.
   claim if succeeds and result.amounts is some(found) {
-    found.bone_percent.describes(values_at(@bone.values, unflagged), 100)
-      and found.dye_percent.describes(values_at(@dye.values, unflagged), 100)
-      and found.without_dye_hu.describes(values_at(@without_dye.values, unflagged), 1)
+    found.bone_percent.describes(values_at(@bone.values, kept), 100)
+      and found.dye_percent.describes(values_at(@dye.values, kept), 100)
+      and found.without_dye_hu.describes(values_at(@without_dye.values, kept), 1)
   }
 
-  var all = MapTotals {}
-  for n, part in region.map_parts(@shape(), blocks => @totals(blocks)) {
-    spec done = region.positions(@shape().width, 0, region.part_start(@shape(), n))
-
-    invariant all.are_of(self, done)
-
-    spec next = region.part(@shape(), n)
-    prove part.are_of(self, next)
-    proof next_part(region, @shape(), n)
-    proof map_parts_add_up(self, all, done, part, next)
-    all = all.plus(part)
-  }
-
-  MapTotals { pixels, mixes, bone, dye, without_dye } = all
-  if pixels == 0 { fail :no_pixels }
-  if mixes == 0 {
+  Tally { pixels, unflagged, totals: [bone, dye, without_dye] } = @tally(@shape(), region)
+  if unflagged == 0 {
     return Measurement { pixels, flagged: pixels, amounts: none }
   }
 
-  proof spread_is_not_negative(values_at(@bone.values, unflagged))
-  proof spread_is_not_negative(values_at(@dye.values, unflagged))
-  proof spread_is_not_negative(values_at(@without_dye.values, unflagged))
+  proof spread_is_not_negative(values_at(@bone.values, kept))
+  proof spread_is_not_negative(values_at(@dye.values, kept))
+  proof spread_is_not_negative(values_at(@without_dye.values, kept))
   amounts = Amounts {
-    bone_percent: bone.statistics(mixes, whole / 100),
-    dye_percent: dye.statistics(mixes, whole / 100),
-    without_dye_hu: without_dye.statistics(mixes, 1),
+    bone_percent: bone.statistics(unflagged, whole / 100),
+    dye_percent: dye.statistics(unflagged, whole / 100),
+    without_dye_hu: without_dye.statistics(unflagged, 1),
   }
 
-  Measurement { pixels, flagged: pixels - mixes, amounts }
+  Measurement { pixels, flagged: pixels - unflagged, amounts }
 }
 
 // Measures every pixel of a region, in HU. On a scan of a known material, this gives its reference
@@ -82,21 +68,8 @@ pub fn Slice.measure(self, region: Region) -> Statistics fails RegionError {
     succeeds and result.describes(values_at(@values, positions), 1)
   }
 
-  var pixels = 0, all = Totals {}
-  for n, (count, part) in region.map_parts(@shape(), blocks => @totals(blocks)) {
-    spec done = region.positions(@width, 0, region.part_start(@shape(), n))
-
-    invariant pixels == done.size and all.are_of(values_at(@values, done))
-
-    spec next = region.part(@shape(), n)
-    prove count == next.size and part.are_of(values_at(@values, next))
-    proof next_part(region, @shape(), n)
-    proof parts_add_up(@values, done, next)
-    pixels += count
-    all = all.plus(part)
-  }
-
-  if pixels == 0 { fail :no_pixels }
+  tally = @tally(@shape(), region)
+  prove unflagged_in([], positions) == positions
   proof spread_is_not_negative(values_at(@values, positions))
-  all.statistics(pixels, 1)
+  tally.totals[0].statistics(tally.pixels, 1)
 }

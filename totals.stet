@@ -51,39 +51,98 @@ fn Totals.statistics(self, count: Int, unit: Int) -> Statistics {
   }
 }
 
-// The totals are of the `mixes`, which are those of the `pixels` that aren't flagged.
-data MapTotals {
-  pixels: Int = 0,
-  mixes: Int = 0,
-  bone: Totals = Totals {},
-  dye: Totals = Totals {},
-  without_dye: Totals = Totals {},
-}
+// What's measured: n lists with a value for each pixel, and the flags of the pixels to leave out.
+// The maps are three layers. A scan is one, with no flags.
+spec data Layers<n> { values: [List<i16>; n], flags: List<Bool> }
 
-spec fn MapTotals.are_of(self, maps: Maps, positions: [Int]) -> Bool {
-  unflagged = maps.unflagged(positions)
+// How many `pixels` were selected, how many of those are `unflagged`, and each layer's totals over
+// the unflagged ones.
+data Tally<n> { pixels: Int = 0, unflagged: Int = 0, totals: [Totals; n] = [Totals {}; n] }
+
+spec fn Tally.is_of(self, layers: Layers<n>, positions: [Int]) -> Bool {
+  kept = unflagged_in(layers.flags, positions)
   @pixels == positions.size
-    and @mixes == unflagged.size
-    and @bone.are_of(values_at(maps.bone.values, unflagged))
-    and @dye.are_of(values_at(maps.dye.values, unflagged))
-    and @without_dye.are_of(values_at(maps.without_dye.values, unflagged))
+    and @unflagged == kept.size
+    and every m in 0..n { @totals[m].are_of(values_at(layers.values[m], kept)) }
 }
 
-spec fn MapTotals.can_add(self, other: MapTotals) -> Bool {
-  0 <= @mixes + other.mixes <= @pixels + other.pixels <= 1 << 62
-    and @bone.can_add(other.bone)
-    and @dye.can_add(other.dye)
-    and @without_dye.can_add(other.without_dye)
+spec fn Tally.can_add(self, other: Tally<n>) -> Bool {
+  0 <= @unflagged + other.unflagged <= @pixels + other.pixels <= 1 << 62
+    and every m in 0..n { @totals[m].can_add(other.totals[m]) }
 }
 
-fn MapTotals.plus(self, other: MapTotals) -> MapTotals {
+inline fn Tally.plus(self, other: Tally<n>) -> Tally<n> {
   proved require @can_add(other)
 
-  MapTotals {
-    pixels: @pixels + other.pixels,
-    mixes: @mixes + other.mixes,
-    bone: @bone.plus(other.bone),
-    dye: @dye.plus(other.dye),
-    without_dye: @without_dye.plus(other.without_dye),
+  claim result.pixels == @pixels + other.pixels and result.unflagged == @unflagged + other.unflagged
+  claim every m in 0..n { result.totals[m] == @totals[m].plus(other.totals[m]) }
+
+  var totals = @totals
+  for m in 0..n { totals[m] = @totals[m].plus(other.totals[m]) }
+
+  Tally { pixels: @pixels + other.pixels, unflagged: @unflagged + other.unflagged, totals }
+}
+
+// The maps and a scan are measured in the same way, apart from their loops in simd/measure.stet.
+trait Measurable<n> {
+  spec layers(self) -> Layers<n>
+
+  // Asks for the memory of the first few blocks, since a loop only asks for later ones.
+  prefetch_first(self, blocks: [Block]) uses nothing {}
+
+  // A batch is as many blocks as the lanes can add up. Those after the first are only prefetched.
+  tally_first_batch(self, blocks: [Block]) -> Tally<n> uses nothing
+    claim result.is_of(@layers(), first_batch(blocks))
+}
+
+// Adds up a region, a band at a time. This and the steps that it calls are `inline`, since
+// returning a tally from each would slow a small region.
+inline fn Measurable.tally(self, shape: Shape, region: Region) -> Tally<n> fails RegionError {
+  proved require shape.size <= 1 << 48
+
+  spec positions = region.positions(shape.width, 0, shape.size)
+  claim if not region.fits(shape) {
+    fails :wrong_mask_size
+  } else if positions.is_empty() {
+    fails :no_pixels
+  } else {
+    succeeds and result.is_of(@layers(), positions)
   }
+
+  var all = Tally<n> {}
+  for i, part in region.map_parts(shape, blocks => @tally_blocks(blocks)) {
+    spec done = region.positions(shape.width, 0, region.part_start(shape, i))
+
+    invariant all.is_of(@layers(), done)
+
+    spec next = region.part(shape, i)
+    prove part.is_of(@layers(), next)
+    proof next_part(region, shape, i)
+    proof tallies_add_up(@layers(), all, done, part, next)
+    all = all.plus(part)
+  }
+
+  if all.pixels == 0 { fail :no_pixels }
+  all
+}
+
+// Adds up some blocks, a batch at a time.
+inline fn Measurable.tally_blocks(self, blocks: [Block]) -> Tally<n> {
+  claim result.is_of(@layers(), positions_in(blocks))
+
+  @prefetch_first(blocks)
+
+  var all = Tally<n> {}
+  for i in 0..blocks.size.ceil_div(batch_size) {
+    spec done = positions_in(blocks[..min(i * batch_size, blocks.size)])
+
+    invariant all.is_of(@layers(), done)
+
+    proof next_batch(blocks, i * batch_size)
+    batch = @tally_first_batch(blocks[i * batch_size..])
+    proof tallies_add_up(@layers(), all, done, batch, first_batch(blocks[i * batch_size..]))
+    all = all.plus(batch)
+  }
+
+  all
 }

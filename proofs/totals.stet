@@ -1,4 +1,4 @@
-// Shows that the lanes add up just the values that a block selects.
+// Shows that the lanes add up just the values that a block selects, and that tallies add up.
 
 part of twoenergy
 
@@ -186,51 +186,53 @@ proof fn parts_add_up(values: [i16], first: [Int], second: [Int]) {
   totals_join(a, b)
 }
 
-proof fn map_parts_add_up(
-  maps: Maps,
-  a_totals: MapTotals,
+proof fn tallies_add_up<n>(
+  layers: Layers<n>,
+  a_tally: Tally<n>,
   first: [Int],
-  b_totals: MapTotals,
+  b_tally: Tally<n>,
   second: [Int],
 ) {
-  require a_totals.are_of(maps, first),
-    b_totals.are_of(maps, second),
-    first.size + second.size <= 1 << 62
+  require a_tally.is_of(layers, first), b_tally.is_of(layers, second)
+  require first.size + second.size <= 1 << 62
 
-  claim a_totals.can_add(b_totals)
-  claim a_totals.plus(b_totals).are_of(maps, first + second)
+  claim a_tally.can_add(b_tally)
+  claim a_tally.plus(b_tally).is_of(layers, first + second)
 
-  (a, b) = (maps.unflagged(first), maps.unflagged(second))
-  parts_add_up(maps.bone.values, a, b)
-  parts_add_up(maps.dye.values, a, b)
-  parts_add_up(maps.without_dye.values, a, b)
+  (a, b) = (unflagged_in(layers.flags, first), unflagged_in(layers.flags, second))
+  prove every m in 0..n { a_tally.totals[m].can_add(b_tally.totals[m]) }
+  prove every m in 0..n {
+    a_tally.totals[m].plus(b_tally.totals[m]).are_of(values_at(layers.values[m], a + b))
+  } by {
+    parts_add_up(layers.values[m], a, b)
+  }
 }
 
 // Clearing the bits of a block's flags leaves just its unflagged pixels.
-proof fn next_unflagged(maps: Maps, done: [Int], block: Block, flagged: u32) {
-  require every k in 0..block_size { has_bit32(flagged, k) == is_set(maps.flags, block.start + k) }
+proof fn next_unflagged(flags: [Bool], done: [Int], block: Block, flagged: u32) {
+  require every k in 0..block_size { has_bit32(flagged, k) == is_set(flags, block.start + k) }
 
   spec kept = Block { start: block.start, bits: block.bits & ~flagged }
-  claim maps.unflagged(done + block.positions(block_size))
-    == maps.unflagged(done) + kept.positions(block_size)
+  claim unflagged_in(flags, done + block.positions(block_size))
+    == unflagged_in(flags, done) + kept.positions(block_size)
   claim kept.positions(block_size).size == kept.bits.count_ones()
   claim if kept.bits == 0 {
-    maps.unflagged(done + block.positions(block_size)) == maps.unflagged(done)
+    unflagged_in(flags, done + block.positions(block_size)) == unflagged_in(flags, done)
   }
 
-  bits_are_unflagged(maps, block, flagged, block_size)
+  bits_are_unflagged(flags, block, flagged, block_size)
   ones_are_positions(kept, block_size)
 }
 
-proof fn bits_are_unflagged(maps: Maps, block: Block, flagged: u32, count: Int) {
+proof fn bits_are_unflagged(flags: [Bool], block: Block, flagged: u32, count: Int) {
   require 0 <= count <= block_size
-  require every k in 0..block_size { has_bit32(flagged, k) == is_set(maps.flags, block.start + k) }
+  require every k in 0..block_size { has_bit32(flagged, k) == is_set(flags, block.start + k) }
   decreases count
 
   spec kept = Block { start: block.start, bits: block.bits & ~flagged }
-  claim maps.unflagged(block.positions(count)) == kept.positions(count)
+  claim unflagged_in(flags, block.positions(count)) == kept.positions(count)
 
-  if count > 0 { bits_are_unflagged(maps, block, flagged, count - 1) }
+  if count > 0 { bits_are_unflagged(flags, block, flagged, count - 1) }
 }
 
 proof fn square_fits(sum: Int) {

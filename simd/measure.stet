@@ -1,13 +1,13 @@
-// Adds up a map's pixels a block at a time, with a running total in each lane.
+// Adds up the pixels of the maps or of a scan a block at a time, with a running total in each lane.
 
 part of twoenergy
 
 // The sums over this many blocks fit in 32-bit lanes.
 const batch_size = 128
 
-// How many blocks ahead to prefetch. The flags come first, since they say if the maps are needed.
+// How many blocks ahead to prefetch. The flags come first, since they say if the values are needed.
 const flags_ahead = 64
-const maps_ahead = 24
+const values_ahead = 24
 
 inline fn Maps.prefetch_amounts(self, start: Size) {
   @bone.values.prefetch(start)
@@ -15,131 +15,102 @@ inline fn Maps.prefetch_amounts(self, start: Size) {
   @without_dye.values.prefetch(start)
 }
 
-fn Maps.totals(self, blocks: [Block]) -> MapTotals {
-  claim result.are_of(self, positions_in(blocks))
-
-  for block in blocks.first_items(flags_ahead) { @flags.prefetch(block.start) }
-  for block in blocks.first_items(maps_ahead) { @prefetch_amounts(block.start) }
-
-  var all = MapTotals {}
-  for n in 0..blocks.size.ceil_div(batch_size) {
-    spec done = positions_in(blocks[..min(n * batch_size, blocks.size)])
-
-    invariant all.are_of(self, done)
-
-    proof next_batch(blocks, n * batch_size)
-    batch = @first_batch_totals(blocks[n * batch_size..])
-    proof map_parts_add_up(self, all, done, batch, first_batch(blocks[n * batch_size..]))
-    all = all.plus(batch)
+Maps is Measurable<3> {
+  spec fn layers(self) -> Layers<3> {
+    Layers { values: [@bone.values, @dye.values, @without_dye.values], flags: @flags }
   }
 
-  all
-}
+  fn prefetch_first(self, blocks: [Block]) {
+    for block in blocks.first_items(flags_ahead) { @flags.prefetch(block.start) }
+    for block in blocks.first_items(values_ahead) { @prefetch_amounts(block.start) }
+  }
 
-// The blocks after the first batch are only prefetched.
-simd fn Maps.first_batch_totals(self, blocks: [Block]) -> MapTotals {
-  claim result.are_of(self, first_batch(blocks))
+  simd fn tally_first_batch(self, blocks: [Block]) -> Tally<3> {
+    claim result.is_of(@layers(), first_batch(blocks))
 
-  simd512.enable()
+    simd512.enable()
 
-  var pixels = 0, mixes = 0, bone = Lanes {}, dye = Lanes {}, without_dye = Lanes {}
-  for i in 0..min(blocks.size, batch_size) {
-    invariant bone.fits(i) and dye.fits(i) and without_dye.fits(i)
+    var pixels = 0, unflagged = 0, bone = Lanes {}, dye = Lanes {}, without_dye = Lanes {}
+    for i in 0..min(blocks.size, batch_size) {
+      invariant bone.fits(i) and dye.fits(i) and without_dye.fits(i)
 
-    spec done = @unflagged(positions_in(blocks[..i]))
+      spec done = unflagged_in(@flags, positions_in(blocks[..i]))
 
-    invariant pixels == positions_in(blocks[..i]).size and mixes == done.size
-    invariant bone.are_of(values_at(@bone.values, done))
-    invariant dye.are_of(values_at(@dye.values, done))
-    invariant without_dye.are_of(values_at(@without_dye.values, done))
+      invariant pixels == positions_in(blocks[..i]).size and unflagged == done.size
+      invariant bone.are_of(values_at(@bone.values, done))
+      invariant dye.are_of(values_at(@dye.values, done))
+      invariant without_dye.are_of(values_at(@without_dye.values, done))
 
-    if blocks.get(i + flags_ahead) is some(later) { @flags.prefetch(later.start) }
-    if blocks.get(i + maps_ahead) is some(next) and bits_at(@flags, next.start) != every_bit {
-      @prefetch_amounts(next.start)
+      if blocks.get(i + flags_ahead) is some(later) { @flags.prefetch(later.start) }
+      if blocks.get(i + values_ahead) is some(next) and bits_at(@flags, next.start) != every_bit {
+        @prefetch_amounts(next.start)
+      }
+
+      block = blocks[i]
+      pixels += block.bits.count_ones()
+      bits = block.bits & ~bits_at(@flags, block.start)
+      spec kept = Block { start: block.start, bits }
+      proof next_block(blocks, i)
+      proof next_unflagged(@flags, positions_in(blocks[..i]), block, bits_at(@flags, block.start))
+      if bits == 0 { continue }
+
+      unflagged += bits.count_ones()
+      bone_row = row_at(@bone.values, block.start)
+      dye_row = row_at(@dye.values, block.start)
+      without_dye_row = row_at(@without_dye.values, block.start)
+      spec before = (bone, dye, without_dye)
+
+      // Leaving pixels out is slow without AVX-512, so whole blocks get code of their own.
+      if bits == every_bit {
+        bone.add(bone_row, every_bit)
+        dye.add(dye_row, every_bit)
+        without_dye.add(without_dye_row, every_bit)
+      } else {
+        bone.add(bone_row, bits)
+        dye.add(dye_row, bits)
+        without_dye.add(without_dye_row, bits)
+      }
+
+      proof lanes_gain_block(bone, before.0, bone_row, @bone.values, done, kept)
+      proof lanes_gain_block(dye, before.1, dye_row, @dye.values, done, kept)
+      proof lanes_gain_block(
+        without_dye, before.2, without_dye_row, @without_dye.values, done, kept,
+      )
     }
 
-    block = blocks[i]
-    pixels += block.bits.count_ones()
-    bits = block.bits & ~bits_at(@flags, block.start)
-    spec kept = Block { start: block.start, bits }
-    proof next_block(blocks, i)
-    proof next_unflagged(self, positions_in(blocks[..i]), block, bits_at(@flags, block.start))
-    if bits == 0 { continue }
+    Tally { pixels, unflagged, totals: [bone.totals(), dye.totals(), without_dye.totals()] }
+  }
+}
 
-    mixes += bits.count_ones()
-    bone_row = row_at(@bone.values, block.start)
-    dye_row = row_at(@dye.values, block.start)
-    without_dye_row = row_at(@without_dye.values, block.start)
-    spec before = (bone, dye, without_dye)
+// A scan has a loop of its own. One loop for any number of layers took up to twice as long on a
+// scan, and kept an overflow guard on each lane.
+Slice is Measurable<1> {
+  spec fn layers(self) -> Layers<1> { Layers { values: [@values], flags: [] } }
 
-    // Leaving pixels out is slow without AVX-512, so whole blocks get code of their own.
-    if bits == every_bit {
-      bone.add(bone_row, every_bit)
-      dye.add(dye_row, every_bit)
-      without_dye.add(without_dye_row, every_bit)
-    } else {
-      bone.add(bone_row, bits)
-      dye.add(dye_row, bits)
-      without_dye.add(without_dye_row, bits)
+  simd fn tally_first_batch(self, blocks: [Block]) -> Tally<1> {
+    claim result.is_of(@layers(), first_batch(blocks))
+
+    simd512.enable()
+
+    var pixels = 0, lanes = Lanes {}
+    for i in 0..min(blocks.size, batch_size) {
+      // This lets the build drop the lanes' overflow guards.
+      invariant lanes.fits(i), 0 <= pixels <= block_size * i
+
+      if blocks.get(i + values_ahead) is some(next) { @values.prefetch(next.start) }
+
+      block = blocks[i]
+      proof next_block(blocks, i)
+      pixels += block.bits.count_ones()
+      spec before = lanes
+      row = row_at(@values, block.start)
+      lanes.add(row, block.bits)
+      proof lanes_gain_block(lanes, before, row, @values, positions_in(blocks[..i]), block)
     }
 
-    proof lanes_gain_block(bone, before.0, bone_row, @bone.values, done, kept)
-    proof lanes_gain_block(dye, before.1, dye_row, @dye.values, done, kept)
-    proof lanes_gain_block(without_dye, before.2, without_dye_row, @without_dye.values, done, kept)
+    prove unflagged_in([], first_batch(blocks)) == first_batch(blocks)
+    Tally { pixels, unflagged: pixels, totals: [lanes.totals()] }
   }
-
-  MapTotals {
-    pixels,
-    mixes,
-    bone: bone.totals(),
-    dye: dye.totals(),
-    without_dye: without_dye.totals(),
-  }
-}
-
-fn Slice.totals(self, blocks: [Block]) -> (Int, Totals) {
-  claim result.0 == positions_in(blocks).size
-    and result.1.are_of(values_at(@values, positions_in(blocks)))
-
-  var pixels = 0, all = Totals {}
-  for n in 0..blocks.size.ceil_div(batch_size) {
-    spec done = positions_in(blocks[..min(n * batch_size, blocks.size)])
-
-    invariant pixels == done.size and all.are_of(values_at(@values, done))
-
-    (count, batch) = @first_batch_totals(blocks[n * batch_size..])
-    proof next_batch(blocks, n * batch_size)
-    proof parts_add_up(@values, done, first_batch(blocks[n * batch_size..]))
-    pixels += count
-    all = all.plus(batch)
-  }
-
-  (pixels, all)
-}
-
-simd fn Slice.first_batch_totals(self, blocks: [Block]) -> (Int, Totals) {
-  spec batch = first_batch(blocks)
-  claim result.0 == batch.size and result.1.are_of(values_at(@values, batch))
-
-  simd512.enable()
-
-  var pixels = 0, lanes = Lanes {}
-  for i in 0..min(blocks.size, batch_size) {
-    // This lets the build drop the lanes' overflow guards.
-    invariant lanes.fits(i), 0 <= pixels <= block_size * i
-
-    if blocks.get(i + maps_ahead) is some(next) { @values.prefetch(next.start) }
-
-    block = blocks[i]
-    proof next_block(blocks, i)
-    pixels += block.bits.count_ones()
-    spec before = lanes
-    row = row_at(@values, block.start)
-    lanes.add(row, block.bits)
-    proof lanes_gain_block(lanes, before, row, @values, positions_in(blocks[..i]), block)
-  }
-
-  (pixels, lanes.totals())
 }
 
 // Each 32-bit lane adds up two pixels of a block. A square is too large to add up there, so it's

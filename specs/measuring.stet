@@ -2,8 +2,8 @@
 
 part of twoenergy
 
-spec fn Maps.unflagged(self, positions: [Int]) -> List<Int> {
-  positions.filter(i => not is_set(@flags, i))
+spec fn unflagged_in(flags: [Bool], positions: [Int]) -> List<Int> {
+  positions.filter(i => not is_set(flags, i))
 }
 
 // Whether these are the statistics of some values, of which `unit` steps make 1. The sums are
