@@ -18,15 +18,16 @@ proof fn values_join(values: [i16], a: [Int], b: [Int]) {
 }
 
 // The values of a row that its first `count` bits select.
-spec fn selected(row: [i16; 32], bits: u32, count: Int) -> List<i16> {
+spec fn selected(row: [i16; block_size], bits: u32, count: Int) -> List<i16> {
   decreases count
 
-  if not 0 < count <= 32 { return [] }
+  if not 0 < count <= block_size { return [] }
   selected(row, bits, count - 1) + if has_bit32(bits, count - 1) { [row[count - 1]] } else { [] }
 }
 
-proof fn row_has_block(row: [i16; 32], values: [i16], block: Block, count: Int) {
-  require 0 <= count <= 32, every k in 0..32 { row[k] == value_at(values, block.start + k) }
+proof fn row_has_block(row: [i16; block_size], values: [i16], block: Block, count: Int) {
+  require 0 <= count <= block_size,
+    every k in 0..block_size { row[k] == value_at(values, block.start + k) }
   decreases count
 
   claim selected(row, block.bits, count) == values_at(values, block.positions(count))
@@ -34,33 +35,33 @@ proof fn row_has_block(row: [i16; 32], values: [i16], block: Block, count: Int) 
   if count > 0 { row_has_block(row, values, block, count - 1) }
 }
 
-spec fn kept_at(row: [i16; 32], bits: u32, k: Int) -> Int {
+spec fn kept_at(row: [i16; block_size], bits: u32, k: Int) -> Int {
   if has_bit32(bits, k) { row[k] } else { 0 }
 }
 
 // What adding a row does to each lane.
-spec fn Lanes.follows(self, before: Lanes, row: [i16; 32], bits: u32) -> Bool {
-  (every k in 0..16 {
+spec fn Lanes.follows(self, before: Lanes, row: [i16; block_size], bits: u32) -> Bool {
+  (every k in 0..pair_count {
     @sums[k] == before.sums[k] + kept_at(row, bits, 2 * k) + kept_at(row, bits, 2 * k + 1)
   })
-    and (every k in 0..16 {
+    and (every k in 0..pair_count {
       256 * @uppers[k] + @lowers[k]
         == 256 * before.uppers[k]
           + before.lowers[k]
           + square(kept_at(row, bits, 2 * k))
           + square(kept_at(row, bits, 2 * k + 1))
     })
-    and (every k in 0..32 {
+    and (every k in 0..block_size {
       @leasts[k]
         == if has_bit32(bits, k) { min(before.leasts[k], row[k]) } else { before.leasts[k] }
     })
-    and every k in 0..32 {
+    and every k in 0..block_size {
       @mosts[k] == if has_bit32(bits, k) { max(before.mosts[k], row[k]) } else { before.mosts[k] }
     }
 }
 
-proof fn sums_follow(after: Lanes, before: Lanes, row: [i16; 32], bits: u32, count: Int) {
-  require 0 <= count <= 16, after.follows(before, row, bits)
+proof fn sums_follow(after: Lanes, before: Lanes, row: [i16; block_size], bits: u32, count: Int) {
+  require 0 <= count <= pair_count, after.follows(before, row, bits)
   decreases count
 
   spec added = selected(row, bits, 2 * count)
@@ -75,8 +76,8 @@ proof fn sums_follow(after: Lanes, before: Lanes, row: [i16; 32], bits: u32, cou
   }
 }
 
-proof fn one_more(row: [i16; 32], bits: u32, k: Int) {
-  require 0 <= k < 32
+proof fn one_more(row: [i16; block_size], bits: u32, k: Int) {
+  require 0 <= k < block_size
 
   spec before = selected(row, bits, k)
   spec after = selected(row, bits, k + 1)
@@ -88,8 +89,8 @@ proof fn one_more(row: [i16; 32], bits: u32, k: Int) {
     == if has_bit32(bits, k) { max(most_of(before), row[k]) } else { most_of(before) }
 }
 
-proof fn ranges_follow(after: Lanes, before: Lanes, row: [i16; 32], bits: u32, count: Int) {
-  require 0 <= count <= 32, after.follows(before, row, bits)
+proof fn ranges_follow(after: Lanes, before: Lanes, row: [i16; block_size], bits: u32, count: Int) {
+  require 0 <= count <= block_size, after.follows(before, row, bits)
   decreases count
 
   spec added = selected(row, bits, count)
@@ -103,19 +104,19 @@ proof fn ranges_follow(after: Lanes, before: Lanes, row: [i16; 32], bits: u32, c
 proof fn lanes_gain_block(
   after: Lanes,
   before: Lanes,
-  row: [i16; 32],
+  row: [i16; block_size],
   values: [i16],
   done: [Int],
   block: Block,
 ) {
   require after.follows(before, row, block.bits), before.are_of(values_at(values, done))
-  require every k in 0..32 { row[k] == value_at(values, block.start + k) }
+  require every k in 0..block_size { row[k] == value_at(values, block.start + k) }
 
   claim after.are_of(values_at(values, done + block.positions(block_size)))
 
-  sums_follow(after, before, row, block.bits, 16)
-  ranges_follow(after, before, row, block.bits, 32)
-  row_has_block(row, values, block, 32)
+  sums_follow(after, before, row, block.bits, pair_count)
+  ranges_follow(after, before, row, block.bits, block_size)
+  row_has_block(row, values, block, block_size)
   values_join(values, done, block.positions(block_size))
   totals_join(values_at(values, done), values_at(values, block.positions(block_size)))
 }
@@ -142,11 +143,11 @@ proof fn ones_are_positions(block: Block, count: Int) {
 }
 
 spec fn low_bits(bits: u32, count: Int) -> u32 {
-  if 0 <= count < 32 { bits & ~(every_bit <<% count) } else { bits }
+  if 0 <= count < block_size { bits & ~(every_bit <<% count) } else { bits }
 }
 
 proof fn one_more_bit(bits: u32, k: Int) {
-  require 0 <= k < 32
+  require 0 <= k < block_size
 
   claim low_bits(bits, k + 1).count_ones()
     == low_bits(bits, k).count_ones() + Int(has_bit32(bits, k))

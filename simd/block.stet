@@ -2,8 +2,16 @@
 
 part of twoenergy
 
+// Memory is read and prefetched this many bytes at a time. An AVX-512 vector holds as many.
+const cache_line = 64
+
+// A block's 16-bit values fill one cache line, and a u32 has a bit for each of its pixels.
 const block_size = 32
 const every_bit: u32 = 0xffff_ffff
+
+// Separating and the gray view write a flag or a gray for each pixel, which is just one byte. They
+// take two blocks at a time, so that those fill a cache line too.
+const wide_block_size = 2 * block_size
 
 // Threads share out a slice in bands of this many pixels. Every job uses the same bands, so that a
 // core tends to get those that are in its cache from the job before.

@@ -42,7 +42,7 @@ simd fn flagged_black_pixels(count: Size) -> List<u8> {
     invariant pixels.size == 4 * block_size * n
 
     pixels.prefetch(4 * (n * block_size + lookahead))
-    pixels.prefetch(4 * (n * block_size + lookahead) + 64)
+    pixels.prefetch(4 * (n * block_size + lookahead) + cache_line)
     pixels.extend(block)
   }
 
@@ -86,7 +86,7 @@ simd fn draw_over_flagged_black(
     if flags.get(ahead) == false {
       dyes.prefetch(ahead)
       pixels.prefetch(4 * ahead)
-      pixels.prefetch(4 * ahead + 64)
+      pixels.prefetch(4 * ahead + cache_line)
     }
 
     flagged = masks.bitmask_x32(k => flags[at + k])

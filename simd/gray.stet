@@ -51,19 +51,21 @@ simd fn draw_over_black(edit pixels: [u8], values: [i16], ramp: Ramp) {
 
   simd512.enable()
 
-  for n in 0..values.size / 64 {
+  for n in 0..values.size / wide_block_size {
     invariant every i in 0..values.size {
-      pixels[i] == if i < 64 * n { ramp.gray(values[i]) } else { 0 }
+      pixels[i] == if i < wide_block_size * n { ramp.gray(values[i]) } else { 0 }
     }
 
-    at = 64 * n
+    at = wide_block_size * n
     values.prefetch(at + lookahead)
-    values.prefetch(at + lookahead + 32)
+    values.prefetch(at + lookahead + block_size)
     if masks.bitmask_x64(k => values[at + k] > ramp.black) == 0 { continue }
 
     pixels.prefetch(at + lookahead)
-    for i in at..at + 64 { pixels[i] = u8(ramp.gray(values[i])) }
+    for i in at..at + wide_block_size { pixels[i] = u8(ramp.gray(values[i])) }
   }
 
-  for i in values.size / 64 * 64..values.size { pixels[i] = u8(ramp.gray(values[i])) }
+  for i in values.size / wide_block_size * wide_block_size..values.size {
+    pixels[i] = u8(ramp.gray(values[i]))
+  }
 }

@@ -113,14 +113,17 @@ Slice is Measurable<1> {
   }
 }
 
-// Each 32-bit lane adds up two pixels of a block. A square is too large to add up there, so it's
-// split into the products of the value with its upper byte and with its lower one.
+// Each 32-bit lane adds up two pixels of a block.
+const pair_count = block_size / 2
+
+// A square is too large to add up in a lane, so it's split into the products of the value with its
+// upper byte and with its lower one.
 data Lanes {
-  sums: [i32; 16] = [0; 16],
-  uppers: [i32; 16] = [0; 16],
-  lowers: [i32; 16] = [0; 16],
-  leasts: [i16; 32] = [32_767; 32],
-  mosts: [i16; 32] = [-32_768; 32],
+  sums: [i32; pair_count] = [0; pair_count],
+  uppers: [i32; pair_count] = [0; pair_count],
+  lowers: [i32; pair_count] = [0; pair_count],
+  leasts: [i16; block_size] = [32_767; block_size],
+  mosts: [i16; block_size] = [-32_768; block_size],
 }
 
 // A value's upper byte, with its sign, or its lower one.
@@ -129,8 +132,8 @@ type Half = i16 where -128 <= it <= 255
 // The most that one block adds to a lane, or takes from it.
 const most_per_block = 2 * 32_768 * 255
 
-spec fn fits(lanes: [i32; 16], blocks: Int) -> Bool {
-  every k in 0..16 {
+spec fn fits(lanes: [i32; pair_count], blocks: Int) -> Bool {
+  every k in 0..pair_count {
     -most_per_block * blocks <= lanes[k] <= most_per_block * blocks
   }
 }
@@ -147,13 +150,15 @@ spec fn Lanes.are_of(self, values: [i16]) -> Bool {
     and most_of(@mosts) == most_of(values)
 }
 
-inline fn Lanes.add(edit self, row: [i16; 32], bits: u32) {
+inline fn Lanes.add(edit self, row: [i16; block_size], bits: u32) {
   proved require @fits(batch_size - 1)  // There's room for one more block.
 
   claim @follows(old self, row, bits)
 
-  var kept = [i16(0); 32], upper: [Half; 32] = [0; 32], lower: [Half; 32] = [0; 32]
-  for k in 0..32 {
+  var kept = [i16(0); block_size]
+  var upper: [Half; block_size] = [0; block_size]
+  var lower: [Half; block_size] = [0; block_size]
+  for k in 0..block_size {
     is_in = (bits >> k) & 1 != 0
     @leasts[k] = if is_in { min(@leasts[k], row[k]) } else { @leasts[k] }
     @mosts[k] = if is_in { max(@mosts[k], row[k]) } else { @mosts[k] }
@@ -162,28 +167,32 @@ inline fn Lanes.add(edit self, row: [i16; 32], bits: u32) {
     lower[k] = kept[k] & 255
   }
 
-  @sums = plus_products(@sums, kept, [1; 32])
+  @sums = plus_products(@sums, kept, [1; block_size])
   @uppers = plus_products(@uppers, kept, upper)
   @lowers = plus_products(@lowers, kept, lower)
 }
 
-inline fn plus_products(lanes: [i32; 16], a: [i16; 32], b: [Half; 32]) -> [i32; 16] {
+inline fn plus_products(
+  lanes: [i32; pair_count],
+  a: [i16; block_size],
+  b: [Half; block_size],
+) -> [i32; pair_count] {
   // A program that adds this package searches only briefly for a guard's proof. Without this, it
   // keeps an overflow guard on each lane. A `require` can't call the spec function `fits`.
-  require every k in 0..16 {
+  require every k in 0..pair_count {
     -most_per_block * (batch_size - 1) <= lanes[k] <= most_per_block * (batch_size - 1)
   }
 
-  claim every k in 0..16 {
+  claim every k in 0..pair_count {
     -most_per_block <= Int(result[k]) - lanes[k] <= most_per_block
   }
 
-  claim every k in 0..16 {
+  claim every k in 0..pair_count {
     result[k] == lanes[k] + a[2 * k] * b[2 * k] + a[2 * k + 1] * b[2 * k + 1]
   }
 
-  var out = [i32(0); 16]
-  for k in 0..16 {
+  var out = [i32(0); pair_count]
+  for k in 0..pair_count {
     out[k] = lanes[k] + (i32(a[2 * k]) * i32(b[2 * k]) + i32(a[2 * k + 1]) * i32(b[2 * k + 1]))
   }
 
@@ -195,16 +204,16 @@ inline fn Lanes.totals(self) -> Totals {
   claim result.least == least_of(@leasts) and result.most == most_of(@mosts)
 
   var sum = 0, squares = 0, least: i16 = 32_767, most: i16 = -32_768
-  for k in 0..16 { sum += @sums[k] }
-  for k in 0..16 { squares += Int(@uppers[k]) * 256 + @lowers[k] }
+  for k in 0..pair_count { sum += @sums[k] }
+  for k in 0..pair_count { squares += Int(@uppers[k]) * 256 + @lowers[k] }
 
-  for k in 0..32 {
+  for k in 0..block_size {
     invariant least == least_of(@leasts[..k])
 
     least = min(least, @leasts[k])
   }
 
-  for k in 0..32 {
+  for k in 0..block_size {
     invariant most == most_of(@mosts[..k])
 
     most = max(most, @mosts[k])

@@ -53,12 +53,12 @@ fn Span.new(a: i16, b: i16, c: i16, noise: i16) -> Span {
 
 inline fn Span.has(self, value: i16) -> Bool { (value >= @least) & (value <= @most) }
 
-// Whether it has none of the 64 values from `start` on.
+// Whether it has none of the values in the wide block at `start`.
 inline fn Span.has_none(self, values: [i16], start: Size) -> Bool {
-  require start + 64 <= values.size
+  require start + wide_block_size <= values.size
 
   claim if result {
-    every i in start..start + 64 { not @has(values[i]) }
+    every i in start..start + wide_block_size { not @has(values[i]) }
   }
 
   masks.bitmask_x64(k => @has(values[start + k])) == 0
@@ -181,16 +181,18 @@ simd fn solve_in_lanes(
 
   simd512.enable()
 
-  for n in 0..low.size / 64 {
-    invariant every i in 0..64 * n {
+  for n in 0..low.size / wide_block_size {
+    invariant every i in 0..wide_block_size * n {
       (bones[i], dyes[i], without_dyes[i], flags[i]) == solver.solve(low[i], high[i])
     }
 
-    invariant every i in 64 * n..low.size { bones[i] == 0 and dyes[i] == 0 and flags[i] }
+    invariant every i in wide_block_size * n..low.size {
+      bones[i] == 0 and dyes[i] == 0 and flags[i]
+    }
 
-    start = 64 * n
+    start = wide_block_size * n
     for half in 0..2 {
-      ahead = start + lookahead + 32 * half
+      ahead = start + lookahead + block_size * half
       high.prefetch(ahead + lookahead)
       without_dyes.prefetch(ahead)
       if high.get(ahead) is some(value) and solver.high_span.has(value) {
@@ -203,16 +205,16 @@ simd fn solve_in_lanes(
 
     // In air, one scan is enough to flag a pixel.
     if solver.high_span.has_none(high, start) {
-      without_dyes[start..start + 64].copy_from(high[start..start + 64])
+      without_dyes[start..start + wide_block_size].copy_from(high[start..start + wide_block_size])
       continue
     }
 
-    for i in start..start + 64 {
+    for i in start..start + wide_block_size {
       (bones[i], dyes[i], without_dyes[i], flags[i]) = solver.solve(low[i], high[i])
     }
   }
 
-  for i in low.size / 64 * 64..low.size {
+  for i in low.size / wide_block_size * wide_block_size..low.size {
     (bones[i], dyes[i], without_dyes[i], flags[i]) = solver.solve(low[i], high[i])
   }
 }
