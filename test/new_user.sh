@@ -3,6 +3,7 @@
 . test/user/setup.sh
 
 release_example
+release_longer_example
 
 # A guard that's left on the lanes can't fail, but it slows every measurement.
 stet check -v deps/scans.twoenergy/twoenergy.stet > "$work/guards" 2>&1

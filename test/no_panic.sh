@@ -3,7 +3,7 @@
 . test/user/setup.sh
 
 empty_cache
-release_example 'must not panic'
+release_longer_example 'must not panic'
 
 cat > src/main.stet <<'END'
 must not panic

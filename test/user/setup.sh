@@ -28,12 +28,25 @@ release_prints() {
   printf '%s\n' "$@" | diff - "$work/printed"
 }
 
-# Releases the README's example, below any lines that are given.
+# Prints the README's first or second block of Stet.
+readme_block() {
+  awk -v n="$1" '/^```$/ { is_in = 0 } is_in; /^```stet$/ { is_in = ++seen == n }' "$package/README.md"
+}
+
+example_prints='[false, false, true]
+[[237, 237, 237, 255], [172, 128, 82, 255], [9, 22, 63, 255]]
+30% dye'
+
+# Releases the README's example as it's shown.
 release_example() {
-  printf '%s\n' "$@" > src/main.stet
-  sed -n '/^```stet$/,/^```$/p' "$package/README.md" | grep -v '^```' >> src/main.stet
-  release_prints '[false, false, true]' '[9, 22, 63]' '[237, 127, 0]' '12 bytes of RGBA' \
-    '[82, 172, 82]' '30% dye' '[0, 0, 3000]'
+  readme_block 1 > src/main.stet
+  release_prints "$example_prints"
+}
+
+# Releases it with the lines that the README adds to its main, below any lines that are given.
+release_longer_example() {
+  { printf '%s\n' "$@"; readme_block 1 | sed '$d'; echo; readme_block 2; echo '}'; } > src/main.stet
+  release_prints "$example_prints" '[9, 22, 63]' '[237, 127, 0]' '[82, 172, 82]' '[0, 0, 3000]'
 }
 
 empty_cache
