@@ -116,7 +116,7 @@ inline fn Measurable.tally(self, shape: Shape, region: Region) -> Tally<n> fails
     invariant all.is_of(@layers(), done)
 
     spec next = region.part(shape, i)
-    prove part.is_of(@layers(), next)
+    prove part.is_of(@layers(), next)  // Whichever thread added it up.
     proof next_part(region, shape, i)
     proof tallies_add_up(@layers(), all, done, part, next)
     all = all.plus(part)
@@ -136,6 +136,7 @@ inline fn Measurable.tally_blocks(self, blocks: [Block]) -> Tally<n> {
   for i in 0..blocks.size.ceil_div(batch_size) {
     spec done = positions_in(blocks[..min(i * batch_size, blocks.size)])
 
+    // The tally so far is of just the batches before this one.
     invariant all.is_of(@layers(), done)
 
     proof next_batch(blocks, i * batch_size)

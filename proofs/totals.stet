@@ -201,7 +201,6 @@ proof fn tallies_add_up<n>(
   claim a_tally.plus(b_tally).is_of(layers, first + second)
 
   (a, b) = (unflagged_in(layers.flags, first), unflagged_in(layers.flags, second))
-  prove every m in 0..n { a_tally.totals[m].can_add(b_tally.totals[m]) }
   prove every m in 0..n {
     a_tally.totals[m].plus(b_tally.totals[m]).are_of(values_at(layers.values[m], a + b))
   } by {

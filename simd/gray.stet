@@ -32,6 +32,7 @@ fn draw_gray(shape: Shape, values: [i16], window: Window) -> GrayImage {
   ramp = Ramp(window)
   var pixels = List.filled(values.size, u8(0))
   parallel.each_index(shape.band_count(), n => {
+    // The bands before this one are drawn, and the rest are still black.
     invariant every i in 0..values.size {
       pixels[i] == if i < n * band_size { ramp.gray(values[i]) } else { 0 }
     }
