@@ -14,15 +14,16 @@ None.
 6. Apart from noise, a pixel of just bone and tissue shows no dye in unsmoothed maps, and removing
    the dye leaves it as it was. Rounding a reading to whole HU counts as noise.
 7. A flagged pixel is never shown as dye, and never counts toward a measured amount, however a map
-   is asked to be measured. In the marked dye-free view, a pixel is gray exactly when it isn't flagged.
+   is asked to be measured. In the marked dye-free view, a pixel is gray exactly when it isn't
+   flagged.
 8. Each pixel of a region counts exactly once.
 9. The overlay draws each unflagged pixel's dye as the dye window says, and no other dye. Giving no
    color is exactly the same as choosing orange, (255, 130, 0).
 10. Solid dye is never nearly gray: its largest and smallest numbers differ by at least 48.
 11. Smoothing never changes a flag, and a flagged pixel never affects another pixel's values.
-12. Nothing crosses an edge. Each smoothed value lies between the least and the most of its partners'
-    unsmoothed values. So bone can show dye that a partner has, and no other, and a radius of 0 gives
-    exactly the unsmoothed maps.
+12. Nothing crosses an edge. Each smoothed value lies between the least and the most of its
+    partners' unsmoothed values. So bone can show dye that a partner has, and no other, and a radius
+    of 0 gives exactly the unsmoothed maps.
 13. A new program with nothing cached can add the package without an error, and can be released with
     any of its calls, even if it forbids panics.
 

@@ -13,8 +13,8 @@ const flag_color = Color { red: 30, green: 70, blue: 200 }
 const flag_opacity: Shade = 80
 const flagged_black = Color { red: 9, green: 22, blue: 63 }  // The flag's color over black.
 
-// How a view colors its pixels, in the form that 16-bit lanes need. Every view has the grays of
-// `ramp` and marks its flags, and only the overlay has a layer of dye.
+// How a view colors its pixels, in the form that 16-bit lanes need. Both views have the grays of
+// `ramp` and mark their flags, and only the overlay has a layer of dye.
 data Palette { ramp: Ramp, dye_layer: DyeLayer? }
 
 // `ramp` gives each share of dye its opacity.

@@ -30,7 +30,8 @@ release_prints() {
 
 # Prints the README's first or second block of Stet.
 readme_block() {
-  awk -v n="$1" '/^```$/ { is_in = 0 } is_in; /^```stet$/ { is_in = ++seen == n }' "$package/README.md"
+  awk -v n="$1" '/^```$/ { is_in = 0 } is_in; /^```stet$/ { is_in = ++seen == n }' \
+    "$package/README.md"
 }
 
 example_prints='[false, false, true]
